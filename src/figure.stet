@@ -1,0 +1,190 @@
+// Layers of simple shapes, and how a child would chalk them in: a hard outline and a scribbled
+// fill.
+//
+// Lengths are in pixels. The origin is on the ground in the middle of the cell, and y points up.
+import shading { Vec2, vec2 }
+import ./sprite { Mark, Pressure, Spot, Sprite, Stick, Wish }
+
+pub type Shape =
+  | stroke(from: Vec2, to: Vec2, from_radius: F32, to_radius: F32)
+  | oval(center: Vec2, radii: Vec2)
+
+pub fn disc(center: Vec2, radius: F32) -> Shape { :oval(center, vec2(radius, radius)) }
+
+// A line through `points`, which tapers evenly from one radius to the other.
+pub fn line(points: [Vec2], from_radius: F32, to_radius: F32) -> List<Shape> {
+  require points.size >= 2
+
+  taper = (to_radius - from_radius) / F32(points.size - 1)
+  List.filled_by(points.size - 1, i => {
+    radius = from_radius + taper * F32(i)
+    Shape.stroke(points[i], points[i + 1], radius, radius + taper)
+  })
+}
+
+// Roughly how far `point` is outside the shape. It's negative inside.
+fn Shape.distance(self, point: Vec2) -> F32 {
+  match self {
+    :stroke(from, to, from_radius, to_radius) => {
+      along = to - from
+      share = shading.saturate((point - from).dot(along) / max(along.length_squared(), 0.0001))
+      (point - from - along * share).length() - shading.mix(from_radius, to_radius, share)
+    }
+    :oval(center, radii) => {
+      unit = (point - center) / radii
+      reach = unit.length()
+      if reach < 0.01 {
+        -min(radii.x, radii.y)
+      } else {
+        reach * (reach - 1) / (unit / radii).length()
+      }
+    }
+  }
+}
+
+// The lower left and upper right corners of a box around the shape.
+fn Shape.bounds(self) -> (Vec2, Vec2) {
+  match self {
+    :stroke(from, to, from_radius, to_radius) => {
+      (start, end) = (vec2(from_radius, from_radius), vec2(to_radius, to_radius))
+      ((from - start).min(to - end), (from + start).max(to + end))
+    }
+    :oval(center, radii) => (center - radii, center + radii)
+  }
+}
+
+// Any thinner, and a stroke would fall between the pixels.
+const thinnest: F32 = 0.95
+
+fn Shape.placed(self, scale: F32, shift: Vec2) -> Shape {
+  match self {
+    :stroke(from, to, from_radius, to_radius) => :stroke(
+      from * scale + shift,
+      to * scale + shift,
+      max(from_radius * scale, thinnest),
+      max(to_radius * scale, thinnest),
+    )
+    :oval(center, radii) =>
+      :oval(center * scale + shift, (radii * scale).max(vec2(thinnest, thinnest)))
+  }
+}
+
+pub type Style =
+  | outlined  // a hard edge with a scribble inside
+  | solid     // pressed hard all over
+  | distant   // pressed lightly, for the far side of the animal
+  | marking   // colours what's beneath it, and adds nothing to the outline
+  | crease    // the same, but leaves a dark line
+
+// The shapes of a layer merge, and share one outline.
+pub data Layer { stick: Stick, style: Style, shapes: List<Shape> }
+
+fn Layer.distance(self, point: Vec2) -> F32 {
+  var nearest = F32.infinity()
+  for shape in @shapes { nearest = min(nearest, shape.distance(point)) }
+  nearest
+}
+
+pub data Figure {
+  layers: List<Layer>,  // from back to front
+  eye: Vec2,
+  is_looking_up: Bool = false,
+}
+
+pub fn Figure.bounds(self) -> (Vec2, Vec2) {
+  var low = @eye, high = @eye
+  for layer in @layers {
+    if layer.style is :marking | :crease { continue }
+    for shape in layer.shapes {
+      (shape_low, shape_high) = shape.bounds()
+      low = low.min(shape_low)
+      high = high.max(shape_high)
+    }
+  }
+
+  (low, high)
+}
+
+// The figure, scaled about the origin and then moved.
+pub fn Figure.placed(self, scale: F32, shift: Vec2) -> Figure {
+  layers =
+    @layers.map(layer => Layer { ..layer, shapes: layer.shapes.map(s => s.placed(scale, shift)) })
+  Figure { layers, eye: @eye * scale + shift, is_looking_up: @is_looking_up }
+}
+
+fn center_of(spot: Spot) -> Vec2 {
+  vec2(F32(spot.x - sprite.cell_width / 2) + 0.5, F32(sprite.ground_row - spot.y) + 0.5)
+}
+
+fn spot_at(point: Vec2) -> Spot {
+  Spot {
+    x: sprite.cell_width / 2 + (point.x.floor().to_int() else panic("a figure is finite")),
+    y: sprite.ground_row - (point.y.floor().to_int() else panic("a figure is finite")),
+  }
+}
+
+// Diagonal strokes, with the grain of the pavement showing through.
+fn scribble(point: Vec2) -> Pressure {
+  strokes = shading.noise(vec2((point.x - point.y) * 0.62, (point.x + point.y) * 0.07))
+  weight = strokes * 0.7 + shading.noise(point * 1.7) * 0.3
+  if weight > 0.5 { :firm } else if weight > 0.24 { :light } else { :faint }
+}
+
+const outline_width: F32 = 1.5
+
+fn Figure.wish_at(self, point: Vec2) -> Wish {
+  var distance = F32.infinity(), mark = Mark { stick: :coat, pressure: :hard }
+  for layer in @layers {
+    own = layer.distance(point)
+    is_on_top = own < 0 or (own < distance and not layer.style is :marking | :crease)
+    if not is_on_top { continue }
+
+    pressure: Pressure = match layer.style {
+      :outlined => if own > -outline_width { :hard } else { scribble(point) }
+      :solid | :marking => if scribble(point) == :firm { :hard } else { :firm }
+      :distant => :light
+      :crease => :faint
+    }
+
+    mark = Mark { stick: layer.stick, pressure }
+    if not layer.style is :marking | :crease { distance = min(distance, own) }
+  }
+
+  Wish { distance, mark }
+}
+
+// The eye is the same few pixels at every size. `eye` is the top left of its pupil.
+fn Figure.eye_stick(self, eye: Spot, spot: Spot) -> Stick? {
+  (right, down) = (spot.x - eye.x, spot.y - eye.y)
+  if 0 <= right <= 1 and 0 <= down <= 1 { return :pupil }
+
+  from_middle = vec2(F32(right), F32(down) - if @is_looking_up { 1.5 } else { 0.5 })
+  if from_middle.length() < 2.8 { :white } else { none }
+}
+
+fn Figure.wish(self, eye: Spot, spot: Spot) -> Wish {
+  stick = @eye_stick(eye, spot) else return @wish_at(center_of(spot))
+  Wish { distance: -F32.infinity(), mark: Mark { stick, pressure: :hard } }
+}
+
+// How many pixels of chalk the figure would like.
+pub fn Figure.area(self) -> Int {
+  var area = 0
+  (low, high) = @bounds()
+  (lower_left, upper_right, eye) = (spot_at(low - 3), spot_at(high + 3), spot_at(@eye))
+  for y in upper_right.y..=min(lower_left.y, sprite.ground_row) {
+    for x in lower_left.x..=upper_right.x {
+      if @wish(eye, Spot { x, y }).distance < 0 { area += 1 }
+    }
+  }
+
+  area
+}
+
+pub fn Figure.draw(self, chalk: Int) -> Sprite {
+  require chalk > 0
+  claim result.grains.size == chalk
+
+  eye = spot_at(@eye)
+  sprite.draw(eye, chalk, spot => @wish(eye, spot))
+}
