@@ -1,0 +1,54 @@
+// A grid of colours, and its PPM file.
+
+// sRGB, as it's saved.
+pub data Color { red: u8, green: u8, blue: u8 }
+
+// A colour as CSS writes it, 0xrrggbb.
+pub fn hex(code: u32) -> Color {
+  Color { red: u8.wrap(code >> 16), green: u8.wrap(code >> 8), blue: u8.wrap(code) }
+}
+
+// The byte nearest to a level that's meant to be from 0 to 255.
+pub fn channel(level: F32) -> u8 { u8(level.round().to_int_clamped(0, 255)) }
+
+pub fn Color.mix(self, other: Color, share: F32) -> Color {
+  Color {
+    red: channel(F32(@red) * (1 - share) + F32(other.red) * share),
+    green: channel(F32(@green) * (1 - share) + F32(other.green) * share),
+    blue: channel(F32(@blue) * (1 - share) + F32(other.blue) * share),
+  }
+}
+
+pub type Picture { pub readonly width: Int, pub readonly height: Int, pixels: List<Color> }
+
+pub fn Picture.new(width: Int, height: Int, background: Color) -> Picture {
+  require width > 0, height > 0
+
+  Picture { width, height, pixels: List.filled(width * height, background) }
+}
+
+pub fn Picture.at(self, x: Int, y: Int) -> Color {
+  require 0 <= x < @width, 0 <= y < @height
+
+  @pixels[y * @width + x]
+}
+
+pub fn Picture.set(edit self, x: Int, y: Int, color: Color) {
+  require 0 <= x < @width, 0 <= y < @height
+
+  @pixels[y * @width + x] = color
+}
+
+pub fn Picture.ppm(self) -> List<u8> {
+  var file = "P6\n{@width} {@height}\n255\n".into_bytes()
+  for pixel in @pixels { file.extend([pixel.red, pixel.green, pixel.blue]) }
+  file
+}
+
+test "a PPM has a header, and then its rows from the top" {
+  var picture = Picture(2, 2, hex(0x616263))
+  picture.set(1, 0, hex(0x78797a))
+  expect picture.ppm() == "P6\n2 2\n255\nabcxyzabcabc".bytes
+}
+
+expect hex(0x000000).mix(hex(0xff8040), 0.25) == hex(0x402010)
