@@ -1,4 +1,6 @@
 // What an animal is made of, and the figure that it cuts in a given pose. It faces right.
+part head_parts
+
 import math { tau }
 import shading { Vec2, vec2 }
 import ./figure { Figure, Layer, Shape, Style, disc, line }
@@ -16,6 +18,10 @@ pub data Anatomy {
   neck_angle: F32,  // in degrees above level
   neck_width: F32,
   head: F32,
+  face: Face = :smile,
+  ears: Ears? = none,
+  horns: Horns? = none,
+  mane: Mane? = none,
 }
 
 pub data Pose {
@@ -28,6 +34,14 @@ pub data Pose {
 data Frame { center: Vec2, forward: Vec2, up: Vec2 }
 
 fn Frame.at(self, x: F32, y: F32) -> Vec2 { @center + @forward * x + @up * y }
+
+// Widths on a body are measured against its depth.
+fn Frame.disc(self, x: F32, y: F32, radius: F32) -> Shape { disc(@at(x, y), radius * @up.length()) }
+
+fn Frame.line(self, points: [(F32, F32)], from_radius: F32, to_radius: F32) -> List<Shape> {
+  unit = @up.length()
+  line(points.map(((x, y)) => @at(x, y)), from_radius * unit, to_radius * unit)
+}
 
 // An animal that's being put together. Its parts go behind the torso, into it, or in front of it.
 type Sketch {
@@ -42,6 +56,10 @@ type Sketch {
 
 fn Sketch.put_behind(edit self, stick: Stick, style: Style, take shapes: List<Shape>) {
   @behind.push(Layer { stick, style, shapes })
+}
+
+fn Sketch.put_in_front(edit self, stick: Stick, style: Style, take shapes: List<Shape>) {
+  @in_front.push(Layer { stick, style, shapes })
 }
 
 fn Sketch.neck_base(self) -> Vec2 { @body.at(0.62, 0.2) }
@@ -114,6 +132,10 @@ pub fn Anatomy.figure(self, pose: Pose) -> Figure {
   ]
 
   sketch.add_legs()
+  if @mane is some(mane) { sketch.add_mane(mane) }
+  if @horns is some(horns) { sketch.add_horns(horns) }
+  if @ears is some(ears) { sketch.add_ears(ears) }
+  sketch.add_face()
 
   torso = Layer { stick: :coat, style: :outlined, shapes: sketch.torso }
   Figure {

@@ -32,3 +32,15 @@ test "a foot is on the ground all through a walk" {
 test "looking at the sky lifts the eye" {
   expect pony.figure(Pose { gaze: 0.7 }).eye.y > pony.figure(Pose {}).eye.y
 }
+
+fn chalk_for(anatomy: Anatomy) -> Int { anatomy.figure(Pose {}).area() }
+
+test "everything on a head takes chalk, so giving it up saves some" {
+  bare = chalk_for(pony)
+  for ears in Ears.all { expect chalk_for(Anatomy { ..pony, ears }) > bare }
+  for horns in Horns.all { expect chalk_for(Anatomy { ..pony, horns }) > bare }
+  for mane in Mane.all { expect chalk_for(Anatomy { ..pony, mane }) > bare }
+  for face in [Face.muzzle(1), :jaws(3), :trunk, :snout, :whiskers, :pointed, :bill, :beak] {
+    expect chalk_for(Anatomy { ..pony, face }) > bare
+  }
+}

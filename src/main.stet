@@ -22,6 +22,9 @@ fn save_pictures(folder: Path) {
     neck_angle: 55,
     neck_width: 4,
     head: 7,
+    face: :muzzle(1.2),
+    ears: :pricked,
+    mane: :crest,
   }
 
   chalk = pony.figure(Pose {}).area()
