@@ -1,5 +1,5 @@
 // What an animal is made of, and the figure that it cuts in a given pose. It faces right.
-part head_parts
+part body_parts, head_parts
 
 import math { tau }
 import shading { Vec2, vec2 }
@@ -7,6 +7,7 @@ import ./figure { Figure, Layer, Shape, Style, disc, line }
 import ./sprite { Stick }
 
 pub type Legs = four | two
+pub type Feet = stumps | hooves | paws | webs
 
 // Lengths are in pixels, and widths are radii.
 pub data Anatomy {
@@ -14,6 +15,7 @@ pub data Anatomy {
   legs: Legs = :four,
   leg_length: F32,
   leg_width: F32,
+  feet: Feet = :stumps,
   neck_length: F32,
   neck_angle: F32,  // in degrees above level
   neck_width: F32,
@@ -22,6 +24,9 @@ pub data Anatomy {
   ears: Ears? = none,
   horns: Horns? = none,
   mane: Mane? = none,
+  tail: Tail? = none,
+  back: Back? = none,
+  markings: Markings? = none,
 }
 
 pub data Pose {
@@ -82,24 +87,43 @@ fn foot_offset(phase: F32, reach: F32) -> Vec2 {
 }
 
 // `along` is the hip's place on the body, and `lag` is how much later in the loop this leg steps.
-fn Sketch.leg(self, along: F32, lag: F32) -> List<Shape> {
+fn Sketch.add_leg(edit self, along: F32, lag: F32, is_near: Bool) {
   width = @anatomy.leg_width
   reach = 2 + @anatomy.leg_length * 0.2
   offset = @stride.map(phase => foot_offset(shading.fract(phase + 1 - lag), reach)) else vec2(0, 0)
   hip = @body.at(along, -0.45)
   foot = vec2(hip.x, width * 0.6) + offset
   knee = hip.mix(foot, 0.55) + vec2(offset.y * 0.8, 0)
-  line([hip, knee, foot], width * 1.25, width)
+  var leg = line([hip, knee, foot], width * 1.25, width)
+  if @anatomy.feet is :paws | :webs { leg.append(line([foot, foot + vec2(3.5, 0)], width, width)) }
+
+  if @anatomy.feet == :webs {
+    @put_behind(:trim, if is_near { :solid } else { :distant }, leg)
+  } else if is_near {
+    @torso.append(leg)
+  } else {
+    @put_behind(:coat, :distant, leg)
+  }
+
+  if @anatomy.feet == :hooves {
+    hoof = line([foot, foot.mix(knee, 0.12)], width + 0.4, width + 0.2)
+    if is_near { @put_in_front(:trim, :solid, hoof) } else { @put_behind(:trim, :distant, hoof) }
+  }
 }
 
 fn Sketch.add_legs(edit self) {
-  (far, near) = match @anatomy.legs {
-    :four => (@leg(-0.36, 0.5) + @leg(0.66, 0.75), @leg(-0.64, 0) + @leg(0.38, 0.25))
-    :two => (@leg(0.14, 0.5), @leg(-0.14, 0))
+  match @anatomy.legs {
+    :four => {
+      @add_leg(-0.36, 0.5, is_near: false)
+      @add_leg(0.66, 0.75, is_near: false)
+      @add_leg(-0.64, 0, is_near: true)
+      @add_leg(0.38, 0.25, is_near: true)
+    }
+    :two => {
+      @add_leg(0.14, 0.5, is_near: false)
+      @add_leg(-0.14, 0, is_near: true)
+    }
   }
-
-  @put_behind(:coat, :distant, far)
-  @torso.append(near)
 }
 
 fn Sketch.new(anatomy: Anatomy, pose: Pose) -> Sketch {
@@ -131,7 +155,10 @@ pub fn Anatomy.figure(self, pose: Pose) -> Figure {
     disc(sketch.head.center, @head),
   ]
 
+  if @tail is some(tail) { sketch.add_tail(tail) }
   sketch.add_legs()
+  if @markings is some(markings) { sketch.add_markings(markings) }
+  if @back is some(back) { sketch.add_back(back) }
   if @mane is some(mane) { sketch.add_mane(mane) }
   if @horns is some(horns) { sketch.add_horns(horns) }
   if @ears is some(ears) { sketch.add_ears(ears) }

@@ -9,7 +9,7 @@ const pony = Anatomy {
 }
 
 test "a walk ends where it began" {
-  walker = Anatomy { ..pony, legs: each(Legs.all) }
+  walker = Anatomy { ..pony, legs: each(Legs.all), feet: each(Feet.all), tail: :flowing }
   (first, again) = (walker.figure(Pose { stride: 0 }), walker.figure(Pose { stride: 1 }))
   expect first.draw(900) == again.draw(900)
 }
@@ -43,4 +43,21 @@ test "everything on a head takes chalk, so giving it up saves some" {
   for face in [Face.muzzle(1), :jaws(3), :trunk, :snout, :whiskers, :pointed, :bill, :beak] {
     expect chalk_for(Anatomy { ..pony, face }) > bare
   }
+}
+
+test "every tail takes chalk, and so does everything on a back but a folded wing" {
+  bare = chalk_for(pony)
+  for tail in [Tail.tuft, :curl, :flowing, :upright, :puff, :perky, :heavy(1), :fan(2)] {
+    expect chalk_for(Anatomy { ..pony, tail }) > bare
+  }
+
+  for back in Back.all {
+    expect (chalk_for(Anatomy { ..pony, back }) > bare) == (back != :wing)
+  }
+}
+
+test "markings are in the trim colour, and don't change the outline" {
+  marked = Anatomy { ..pony, markings: each(Markings.all) }
+  expect chalk_for(marked) == chalk_for(pony)
+  expect marked.figure(Pose {}).draw(900).grains.count(grain => grain.mark.stick == :trim) > 50
 }

@@ -25,6 +25,7 @@ fn save_pictures(folder: Path) {
     face: :muzzle(1.2),
     ears: :pricked,
     mane: :crest,
+    tail: :flowing,
   }
 
   chalk = pony.figure(Pose {}).area()
