@@ -1,12 +1,12 @@
 // chalk-animals [--out FOLDER]
 import cli
 import io
-import shading { vec2 }
-import ./anatomy { Anatomy, Pose }
+import ./anatomy { Pose }
 import ./palette { Palette }
 import ./sheet
+import ./species { Species }
 
-// Saves the animation sheet of a chalk animal.
+// Saves an animation sheet for each chalk animal.
 data Options {
   out: cli.File?,  // save the pictures here (default: herd)
 }
@@ -14,27 +14,19 @@ data Options {
 Options is cli.Cli { out as "-o --out FOLDER" }
 
 fn save_pictures(folder: Path) {
-  pony = Anatomy {
-    body: vec2(18, 10),
-    leg_length: 20,
-    leg_width: 2,
-    neck_length: 18,
-    neck_angle: 55,
-    neck_width: 4,
-    head: 7,
-    face: :muzzle(1.2),
-    ears: :pricked,
-    mane: :crest,
-    tail: :flowing,
-  }
-
-  chalk = pony.figure(Pose {}).area()
-  walk = List.filled_by(sheet.frames_per_row, frame => {
-    pony.figure(Pose { stride: F32(frame) / sheet.frames_per_row }).draw(chalk)
-  })
-
   io.make_folders(folder)
-  io.save("{folder}/pony.ppm", sheet.draw([walk], Palette { coat: :pink, trim: :cream }).ppm())
+  for kind in Species.all {
+    fate = kind.fates()[0]
+    rows = ([fate.whole] + fate.sacrifices.map(sacrifice => sacrifice.after)).map(stage => {
+      chalk = stage.figure(Pose {}).area()
+      List.filled_by(sheet.frames_per_row, frame => {
+        stage.figure(Pose { stride: F32(frame) / sheet.frames_per_row }).draw(chalk)
+      })
+    })
+
+    picture = sheet.draw(rows, Palette { coat: :pink, trim: :cream })
+    io.save("{folder}/{kind.name}.ppm", picture.ppm())
+  }
 }
 
 fn main() -> u8 {

@@ -8,7 +8,8 @@ fn with_tool(scene: fn()) {
 test "it saves a sheet" with scenarios {
   with_tool(() => {
     expect run_command("--out zoo") == CommandResult {}
-    expect read_file_bytes("zoo/pony.ppm") is some(file) and file.starts_with("P6\n1344 96\n255\n")
+    expect read_file_bytes("zoo/horse.ppm") is some(file)
+      and file.starts_with("P6\n1344 480\n255\n")
   })
 }
 

@@ -3,5 +3,5 @@
 set -eu
 
 "$PROGRAM"
-test "$(head -c 2 herd/pony.ppm)" = P6
+test "$(head -c 2 herd/horse.ppm)" = P6
 "$PROGRAM" --help | grep -q usage
