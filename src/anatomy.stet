@@ -126,10 +126,17 @@ fn Sketch.add_legs(edit self) {
   }
 }
 
-fn Sketch.new(anatomy: Anatomy, pose: Pose) -> Sketch {
-  // The body and head bob by whole pixels, so that their outlines don't shimmer.
-  bob: F32 = if swing(pose.stride, 2, 0.04) > 0 { 1 } else { 0 }
-  nod: F32 = if swing(pose.stride, 2, 0.37) > 0 { 1 } else { 0 }
+// 1 or 0, for a part that moves out and back twice in each loop. Bodies and heads move by a whole
+// pixel of the sprite, so that their outlines don't shimmer.
+fn lift(pose: Pose, lag: F32) -> F32 {
+  if swing(pose.stride, 2, lag) > 0 { 1 } else { 0 }
+}
+
+const body_lag: F32 = 0.04
+const head_lag: F32 = 0.37
+
+fn Sketch.new(anatomy: Anatomy, pose: Pose, scale: F32) -> Sketch {
+  (bob, nod) = (lift(pose, body_lag) / scale, lift(pose, head_lag) / scale)
   body = Frame {
     center: vec2(0, anatomy.leg_length + anatomy.body.y * 0.8 + bob),
     forward: vec2(anatomy.body.x, 0),
@@ -147,8 +154,8 @@ fn Sketch.new(anatomy: Anatomy, pose: Pose) -> Sketch {
   Sketch { anatomy, stride: pose.stride, body, head }
 }
 
-pub fn Anatomy.figure(self, pose: Pose) -> Figure {
-  var sketch = Sketch.new(self, pose)
+pub fn Anatomy.figure(self, pose: Pose, scale: F32 = 1) -> Figure {
+  var sketch = Sketch.new(self, pose, scale)
   sketch.torso = [
     :oval(sketch.body.center, @body),
     :stroke(sketch.neck_base(), sketch.head.center, @neck_width * 1.3, @neck_width * 0.9),
@@ -169,5 +176,6 @@ pub fn Anatomy.figure(self, pose: Pose) -> Figure {
     layers: sketch.behind + [torso] + sketch.in_front,
     eye: sketch.head.at(0.15, 0.3),
     is_looking_up: pose.gaze > 0.2,
-  }
+    bob: lift(pose, body_lag),
+  }.placed(scale, vec2(0, 0))
 }

@@ -89,6 +89,8 @@ pub data Figure {
   layers: List<Layer>,  // from back to front
   eye: Vec2,
   is_looking_up: Bool = false,
+  wobble: F32? = none,  // picks how the line strays from the shapes, or none for a steady hand
+  bob: F32 = 0,         // how far the body has risen, which takes its wobble and scribble along
 }
 
 pub fn Figure.bounds(self) -> (Vec2, Vec2) {
@@ -109,7 +111,7 @@ pub fn Figure.bounds(self) -> (Vec2, Vec2) {
 pub fn Figure.placed(self, scale: F32, shift: Vec2) -> Figure {
   layers =
     @layers.map(layer => Layer { ..layer, shapes: layer.shapes.map(s => s.placed(scale, shift)) })
-  Figure { layers, eye: @eye * scale + shift, is_looking_up: @is_looking_up }
+  Figure { ..self, layers, eye: @eye * scale + shift }
 }
 
 fn center_of(spot: Spot) -> Vec2 {
@@ -132,16 +134,26 @@ fn scribble(point: Vec2) -> Pressure {
 
 const outline_width: F32 = 1.5
 
+// How far the line strays at a point. It keeps level near the ground, so that feet reach it.
+fn Figure.stray(self, point: Vec2) -> Vec2 {
+  wobble = @wobble else return vec2(0, 0)
+  at = vec2(point.x, point.y - @bob) / 9 + vec2(wobble, wobble)
+  rise = (shading.noise(at + 40) - 0.5) * shading.saturate(point.y / 6 - 1)
+  vec2(shading.noise(at) - 0.5, rise) * 3
+}
+
 fn Figure.wish_at(self, point: Vec2) -> Wish {
+  on_shapes = point + @stray(point)
+  fill = scribble(point - vec2(0, @bob))
   var distance = F32.infinity(), mark = Mark { stick: :coat, pressure: :hard }
   for layer in @layers {
-    own = layer.distance(point)
+    own = layer.distance(on_shapes)
     is_on_top = own < 0 or (own < distance and not layer.style is :marking | :crease)
     if not is_on_top { continue }
 
     pressure: Pressure = match layer.style {
-      :outlined => if own > -outline_width { :hard } else { scribble(point) }
-      :solid | :marking => if scribble(point) == :firm { :hard } else { :firm }
+      :outlined => if own > -outline_width { :hard } else { fill }
+      :solid | :marking => if fill == :firm { :hard } else { :firm }
       :distant => :light
       :crease => :faint
     }
