@@ -1,37 +1,27 @@
-// chalk-animals [--out FOLDER]
+// chalk-animals SEED [--out FOLDER]
 import cli
 import io
-import ./anatomy { Pose }
-import ./palette { Palette }
+import ./herd
 import ./sheet
-import ./species { Species }
 
-// Saves an animation sheet for each chalk animal.
+// Invents a herd of chalk animals, and saves an animation sheet for each.
 data Options {
+  seed: Int,       // any whole number; the same one gives the same herd
   out: cli.File?,  // save the pictures here (default: herd)
 }
 
-Options is cli.Cli { out as "-o --out FOLDER" }
+Options is cli.Cli { seed as "SEED", out as "-o --out FOLDER" }
 
-fn save_pictures(folder: Path) {
+fn save_pictures(seed: Int, folder: Path) {
   io.make_folders(folder)
-  for kind in Species.all {
-    fate = kind.fates()[0]
-    rows = ([fate.whole] + fate.sacrifices.map(sacrifice => sacrifice.after)).map(stage => {
-      chalk = stage.figure(Pose {}).area()
-      List.filled_by(sheet.frames_per_row, frame => {
-        stage.figure(Pose { stride: F32(frame) / sheet.frames_per_row }).draw(chalk)
-      })
-    })
-
-    picture = sheet.draw(rows, Palette { coat: :pink, trim: :cream })
-    io.save("{folder}/{kind.name}.ppm", picture.ppm())
+  for animal in herd.invent(seed) {
+    io.save("{folder}/{animal.design.species.name}.ppm", sheet.draw(animal).ppm())
   }
 }
 
 fn main() -> u8 {
   options = cli.read<Options>("chalk-animals") catch e { return cli.report(e) }
-  save_pictures(options.out?.path() else "herd") catch e {
+  save_pictures(options.seed, options.out?.path() else "herd") catch e {
     return io.report(1, "chalk-animals: {e}")
   }
 

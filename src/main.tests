@@ -7,15 +7,22 @@ fn with_tool(scene: fn()) {
 
 test "it saves a sheet" with scenarios {
   with_tool(() => {
-    expect run_command("--out zoo") == CommandResult {}
+    expect run_command("1 --out zoo") == CommandResult {}
     expect read_file_bytes("zoo/horse.ppm") is some(file)
-      and file.starts_with("P6\n1344 480\n255\n")
+      and file.starts_with("P6\n1344 576\n255\n")
   })
 }
 
 test "a folder that can't be made is reported" with scenarios {
   with_tool(() => {
-    result = run_command("--out taken")
+    result = run_command("1 --out taken")
     expect result.exit_code == 1 and result.stderr.starts_with("chalk-animals: \"taken\"")
+  })
+}
+
+test "a seed has to be given, and has to be a whole number" with scenarios {
+  with_tool(() => {
+    result = run_command(each("", "rain", "1.5", "9223372036854775808"))
+    expect result.exit_code == 2 and result.stderr.contains("SEED")
   })
 }

@@ -2,6 +2,7 @@
 import ./picture { Color, hex }
 import ./sprite { Mark, Pressure }
 
+// In order around the colour wheel.
 pub table Chalk | color: Color {
   pink          | hex(0xff9ec4)
   red           | hex(0xff7468)
@@ -11,7 +12,6 @@ pub table Chalk | color: Color {
   mint          | hex(0x6fe3cf)
   blue          | hex(0x7dbdff)
   violet        | hex(0xc3a0ff)
-  cream         | hex(0xf6ecd6)
 }
 
 // A sheet's background. No mark has this colour, so a game can treat it as transparent.
