@@ -1,7 +1,7 @@
 // An animal's whole walk, as a stage for each row of its sheet.
 import ./anatomy { Anatomy, Pose }
 import ./figure { Figure }
-import ./hand { Hand }
+import ./hand { Hand, full_gaze }
 import ./ledger { Footprint, Ledger }
 import ./palette { Palette }
 import ./species { Fate, Species }
@@ -39,11 +39,19 @@ pub type Animal { pub readonly design: Design, pub readonly stages: List<Stage> 
 // Besides what it gives up, an animal shrinks all over by this much at each stage.
 const wear: F32 = 0.035
 
+// The first stage isn't a loop. The animal peels itself up, and then its gaze rises and falls.
+const peeling_frames = 5
+const gazes: [F32] = [0, 0.35, 0.75, 1, 0.9, 0.4, 0]
+
 pub fn Animal.new(design: Design) -> Animal {
   Design { fate, hand, .. } = design
   scale = hand.scale_for(fate.whole)
   standing = hand.figure(fate.whole, scale, Pose {})
-  opening = Stage("Stands up", Ledger(standing.area()), _ => standing)
+  opening = Stage("Peels itself upright, considers the sky", Ledger(standing.area()), frame => {
+    if frame < peeling_frames { return standing.peeled(F32(frame) / peeling_frames) }
+    hand.figure(fate.whole, scale, Pose { gaze: full_gaze * gazes[frame - peeling_frames] })
+  })
+
   setting_off = opening.next("Sets off", hand, fate.whole, scale * (1 - wear))
   var stages: List<Stage> = [opening, setting_off]
   for at, sacrifice in fate.sacrifices {

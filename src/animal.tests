@@ -18,3 +18,17 @@ test "a lion leaves its mane on the pavement" {
   (before, after) = (lion.stages[1].ledger.footprints, lion.stages[2].ledger.footprints)
   expect after[before.size..].count(footprint => footprint.stick == :trim) > 30
 }
+
+fn top_of(frame: Sprite) -> Int? { frame.grains.map(grain => grain.spot.y).min() }
+
+test "an animal rises from the pavement, looks up, and looks ahead again" {
+  frames = invented(:giraffe, Species.giraffe.fates()[0], 1).stages[0].frames
+  for at in 1..=5 {
+    expect top_of(frames[at]) is some(now)
+      and top_of(frames[at - 1]) is some(before)
+      and now < before
+  }
+
+  expect frames[8].grains[0].spot.y < frames[5].grains[0].spot.y
+  expect frames[11] == frames[5]
+}

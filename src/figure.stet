@@ -85,12 +85,31 @@ fn Layer.distance(self, point: Vec2) -> F32 {
   nearest
 }
 
+// A figure that's partly peeled up. Below `height` it still lies on the pavement, where it looks
+// squashed and slanted. It's also stretched, to find room for some of its chalk.
+pub data Fold { height: F32, stretch: F32 }
+
+const flat_squash: F32 = 0.52
+const flat_slant: F32 = 0.45
+
+// Where a point of the upright figure is seen.
+fn Fold.apply(self, point: Vec2) -> Vec2 {
+  flat = min(point.y, @height)
+  vec2(point.x * @stretch + (flat - @height / 2) * flat_slant, point.y - flat * (1 - flat_squash))
+}
+
+fn Fold.undo(self, seen: Vec2) -> Vec2 {
+  flat = min(seen.y / flat_squash, @height)
+  vec2((seen.x - (flat - @height / 2) * flat_slant) / @stretch, seen.y + flat * (1 - flat_squash))
+}
+
 pub data Figure {
   layers: List<Layer>,  // from back to front
   eye: Vec2,
   is_looking_up: Bool = false,
   wobble: F32? = none,  // picks how the line strays from the shapes, or none for a steady hand
   bob: F32 = 0,         // how far the body has risen, which takes its wobble and scribble along
+  fold: Fold? = none,
 }
 
 pub fn Figure.bounds(self) -> (Vec2, Vec2) {
@@ -114,6 +133,14 @@ pub fn Figure.placed(self, scale: F32, shift: Vec2) -> Figure {
   Figure { ..self, layers, eye: @eye * scale + shift }
 }
 
+// The figure with this share of its height peeled off the pavement, from the top down.
+pub fn Figure.peeled(self, share: F32) -> Figure {
+  (low, high) = @bounds()
+  room = F32(sprite.cell_width - 8) - high.y * flat_slant
+  stretch = shading.mix(min(room / (high.x - low.x), 1.3), 1, share)
+  Figure { ..self, fold: Fold { height: high.y * (1 - share), stretch } }
+}
+
 fn center_of(spot: Spot) -> Vec2 {
   vec2(F32(spot.x - sprite.cell_width / 2) + 0.5, F32(sprite.ground_row - spot.y) + 0.5)
 }
@@ -130,6 +157,13 @@ fn scribble(point: Vec2) -> Pressure {
   strokes = shading.noise(vec2((point.x - point.y) * 0.62, (point.x + point.y) * 0.07))
   weight = strokes * 0.7 + shading.noise(point * 1.7) * 0.3
   if weight > 0.5 { :firm } else if weight > 0.24 { :light } else { :faint }
+}
+
+// Chalk that's still on the pavement is duller than chalk that has got up.
+table lying_flat(pressure: Pressure) -> Pressure {
+  :hard => :firm
+  :firm => :light
+  else  => :faint
 }
 
 const outline_width: F32 = 1.5
@@ -175,12 +209,24 @@ fn Figure.eye_stick(self, eye: Spot, spot: Spot) -> Stick? {
 }
 
 fn Figure.wish(self, eye: Spot, spot: Spot) -> Wish {
-  stick = @eye_stick(eye, spot) else return @wish_at(center_of(spot))
-  Wish { distance: -F32.infinity(), mark: Mark { stick, pressure: :hard } }
+  if @eye_stick(eye, spot) is some(stick) {
+    return Wish { distance: -F32.infinity(), mark: Mark { stick, pressure: :hard } }
+  }
+
+  fold = @fold else return @wish_at(center_of(spot))
+  point = fold.undo(center_of(spot))
+  var wish = @wish_at(point)
+  if point.y < fold.height { wish.mark.pressure = lying_flat(wish.mark.pressure) }
+
+  // A squashed figure has chalk to spare, which lies around it as dust.
+  if wish.distance > 0.3 { wish.mark.pressure = :dust }
+  wish
 }
 
-// How many pixels of chalk the figure would like.
+// How many pixels of chalk an upright figure would like.
 pub fn Figure.area(self) -> Int {
+  require @fold is none
+
   var area = 0
   (low, high) = @bounds()
   (lower_left, upper_right, eye) = (spot_at(low - 3), spot_at(high + 3), spot_at(@eye))
@@ -197,6 +243,6 @@ pub fn Figure.draw(self, chalk: Int) -> Sprite {
   require chalk > 0
   claim result.grains.size == chalk
 
-  eye = spot_at(@eye)
+  eye = spot_at(@fold.map(fold => fold.apply(@eye)) else @eye)
   sprite.draw(eye, chalk, spot => @wish(eye, spot))
 }

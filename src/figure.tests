@@ -41,3 +41,9 @@ test "a stroke stays thick enough to draw, however small the figure gets" {
 
   expect mark_at(stick.draw(stick.area()), 0, 0) is not none
 }
+
+test "a fold can be undone, on both sides of its crease" {
+  fold = Fold { height: 30, stretch: 1.2 }
+  point = vec2(7, each(F32(0), 12, 30, 55))
+  expect (fold.undo(fold.apply(point)) - point).length() < 0.001
+}

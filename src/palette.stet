@@ -21,6 +21,7 @@ pub const pavement = hex(0x33363d)
 pub data Palette { coat: Chalk, trim: Chalk }
 
 table pavement_showing(pressure: Pressure) -> F32 {
+  :dust  => 0.86
   :faint => 0.6
   :light => 0.42
   :firm  => 0.24

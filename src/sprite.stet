@@ -3,7 +3,7 @@
 // A sprite is drawn outward from its eye, a pixel at a time, until the chalk runs out. So whatever
 // shape is asked for, it uses exactly the chalk it was given, and comes out in one piece.
 
-pub const cell_width = 112
+pub const cell_width = 128
 pub const cell_height = 96
 
 // The lowest row that holds chalk. Feet stand on it.
@@ -16,7 +16,7 @@ pub data Spot { x: Int, y: Int }
 pub type Stick = coat | trim | white | pupil
 
 // How hard the stick was pressed.
-pub type Pressure = faint | light | firm | hard
+pub type Pressure = dust | faint | light | firm | hard
 
 pub data Mark { stick: Stick, pressure: Pressure }
 pub data Grain { spot: Spot, mark: Mark }
