@@ -16,7 +16,8 @@ test "the elephant's stages tell its story" {
 test "a lion leaves its mane on the pavement" {
   lion = invented(:lion, Species.lion.fates()[0], 1)
   (before, after) = (lion.stages[1].ledger.footprints, lion.stages[2].ledger.footprints)
-  expect after[before.size..].count(footprint => footprint.stick == :trim) > 30
+  in_trim = after[before.size..].filter(footprint => footprint.stick == :trim)
+  expect in_trim.sum(footprint => footprint.pixels.size) > 300
 }
 
 fn top_of(frame: Sprite) -> Int? { frame.grains.map(grain => grain.spot.y).min() }

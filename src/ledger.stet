@@ -3,15 +3,15 @@ import ./anatomy { Feet }
 import ./sprite { Spot, Stick }
 
 // A footprint's pixels are within a square of this side. Its toes point right.
-pub const footprint_side = 5
+pub const footprint_side = 7
 
 pub data Footprint { stick: Stick, pixels: List<Spot> }
 
 table sole(feet: Feet) -> Str {
-  :stumps => ".###. ##### ##### ##### .###."
-  :hooves => ".#### ####. ..... ####. .####"
-  :paws   => "...#. ##... ###.# ##... ...#."
-  :webs   => "...#. ..#.. ##### ..#.. ...#."
+  :stumps => "....... .####.# #####.. #####.# #####.. .####.# ......."
+  :hooves => ".#####. ####### #####.. ....... #####.. ####### .#####."
+  :paws   => "....##. .##.... ####... ####.## ####... .##.... ....##."
+  :webs   => "....##. ...##.. ..##... ####### ..##... ...##.. ....##."
 }
 
 pub fn Footprint.of(feet: Feet, stick: Stick) -> Footprint {

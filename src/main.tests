@@ -9,7 +9,7 @@ test "it saves a sheet" with scenarios {
   with_tool(() => {
     expect run_command("1 --out zoo") == CommandResult {}
     expect read_file_bytes("zoo/horse.ppm") is some(file)
-      and file.starts_with("P6\n1536 576\n255\n")
+      and file.starts_with("P6\n2048 576\n255\n")
   })
 }
 
