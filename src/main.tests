@@ -5,11 +5,13 @@ fn with_tool(scene: fn()) {
   scenarios.run(main, autostart: false, files: [("taken", "")], scene)
 }
 
-test "it saves a sheet" with scenarios {
+test "it saves the sheets and the migration" with scenarios {
   with_tool(() => {
-    expect run_command("1 --out zoo") == CommandResult {}
+    expect run_command("1 --out zoo --width 60") == CommandResult {}
     expect read_file_bytes("zoo/horse.ppm") is some(file)
       and file.starts_with("P6\n2048 576\n255\n")
+    expect read_file_bytes("zoo/migration.ppm") is some(file)
+      and file.starts_with("P6\n60 40\n255\n")
   })
 }
 
@@ -24,5 +26,12 @@ test "a seed has to be given, and has to be a whole number" with scenarios {
   with_tool(() => {
     result = run_command(each("", "rain", "1.5", "9223372036854775808"))
     expect result.exit_code == 2 and result.stderr.contains("SEED")
+  })
+}
+
+test "a width that's out of range is refused" with scenarios {
+  with_tool(() => {
+    result = run_command("1 --width {each(59, 6001, -5)}")
+    expect result.exit_code == 2 and result.stderr.contains("--width")
   })
 }

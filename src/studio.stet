@@ -32,9 +32,9 @@ pub fn Camera.ray_through(self, pixel: Vec2) -> Ray {
   Ray { origin: @target + across / @zoom - forward * camera_distance, direction: forward }
 }
 
-const to_lamp = vec3(-0.52, -0.3, 0.8)
+const to_lamp = vec3(-0.38, -0.2, 0.9)
 const lamp_radius: F32 = 0.13
-const lamp_color = rgb(0.47, 0.44, 0.385)
+const lamp_color = rgb(0.44, 0.412, 0.36)
 const room_color = rgb(0.585, 0.605, 0.645)
 
 // Things that are nearer than this shut out some of the room's light.

@@ -12,7 +12,7 @@ test "a point is seen through the pixel that it's projected to" {
 test "a shadow falls away from the lamp, and has a soft edge" {
   floor = vec3(500, 500, 0)
   scene =
-    Scene([:block(-floor - vec3(0, 0, 5), floor, white), :ball(vec3(-26, -15, 40), 12, white)])
+    Scene([:block(-floor - vec3(0, 0, 5), floor, white), :ball(vec3(-19, -10, 45), 12, white)])
   picture = photograph(scene, camera, (_, hit) => hit.color)
   levels = List.filled_by(30, step => picture.at(30 + step, 20).green)
   (shaded, lit) = (levels[0], levels[29])
