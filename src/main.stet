@@ -18,11 +18,12 @@ Options is cli.Cli {
 
 fn save_pictures(seed: Int, folder: Path, width: model.Width) {
   io.make_folders(folder)
-  for animal in herd.invent(seed) {
+  animals = herd.invent(seed)
+  for animal in animals {
     io.save("{folder}/{animal.design.species.name}.ppm", sheet.draw(animal).ppm())
   }
 
-  io.save("{folder}/migration.ppm", model.draw(width).ppm())
+  io.save("{folder}/migration.ppm", model.draw(seed, animals, width).ppm())
 }
 
 fn main() -> u8 {

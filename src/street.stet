@@ -14,7 +14,7 @@ pub const shelter_low = vec2(540, 455)
 pub const shelter_high = vec2(1060, 570)
 
 // Where the scale figure stands, and its height.
-pub const bystander = vec3(1010, 26, 0)
+pub const bystander = vec3(1090, 22, 0)
 pub const bystander_height: F32 = 40
 
 pub const card = srgb(0xfbfaf7)

@@ -1,0 +1,113 @@
+// What's drawn on the model's pavement: the joints between slabs, a pencil line around the place
+// where each animal used to be, and every footprint.
+import shading { Rgb, Vec2, srgb, vec2 }
+import ./animal { Animal }
+import ./ledger { Footprint, footprint_side }
+import ./palette { Palette }
+import ./route { Route }
+import ./sprite { Mark, Pressure, Spot, Sprite, cell_width, ground_row }
+import ./street { pavement_size, slab_side }
+
+const dots_per_unit = 3
+
+pub type Paving { width: Int, height: Int, dots: List<Rgb> }
+
+fn dots_in(length: F32) -> Int {
+  (length * dots_per_unit).floor().to_int() else panic("the pavement is finite")
+}
+
+// Slabs, in courses that are each half a slab along from the last.
+pub fn Paving.new() -> Paving {
+  (width, height, slab) =
+    (dots_in(pavement_size.x), dots_in(pavement_size.y), slab_side * dots_per_unit)
+  joint = street.card * 0.8
+  dots = List.filled_by(width * height, at => {
+    (course, y) = (at / width / slab, at / width)
+    x = at % width + course % 2 * slab / 2
+    shade = 1 - 0.025 * shading.random(course * 100 + x / slab)
+    if x % slab < 2 or y % slab < 3 { joint } else { street.card * shade }
+  })
+
+  Paving { width, height, dots }
+}
+
+// None if the point is off the pavement.
+pub fn Paving.color_at(self, point: Vec2) -> Rgb? { @dots[try @index_of(point)] }
+
+fn Paving.index_of(self, point: Vec2) -> Int? {
+  (x, y) = (dots_in(point.x), dots_in(point.y))
+  if 0 <= x < @width and 0 <= y < @height { y * @width + x } else { none }
+}
+
+// Colours the dots within `reach` of `center` for whose offset `is_inked` is true.
+fn Paving.ink(edit self, center: Vec2, reach: F32, color: Rgb, is_inked: fn(Vec2) -> Bool) {
+  dots = dots_in(reach)
+  for y in -dots..=dots {
+    for x in -dots..=dots {
+      offset = vec2(F32(x), F32(y)) / dots_per_unit
+      if is_inked(offset) {
+        @dots[@index_of(center + offset) else panic("routes keep to the pavement")] = color
+      }
+    }
+  }
+}
+
+table card_showing(pressure: Pressure) -> F32 {
+  :hard           => 0
+  :firm           => 0.1
+  :light          => 0.24
+  :faint or :dust => 0.42
+}
+
+// Chalk is pale, and has to be printed more strongly to show on white card.
+pub fn on_card(palette: Palette, mark: Mark) -> Rgb {
+  color = palette.color(Mark { stick: mark.stick, pressure: :hard })
+  levels = shading.rgb(F32(color.red), F32(color.green), F32(color.blue)) / 255
+  (levels.map(level => level.powi(4)) * 0.8).mix(street.card, card_showing(mark.pressure))
+}
+
+pub fn Paving.add_journey(edit self, animal: Animal, route: Route) {
+  @outline(animal.stages[0].frames[animal.stages[0].frames.size - 1], route)
+  @thread(route, on_card(animal.design.palette, Mark { stick: :coat, pressure: :light }))
+  footprints = animal.arrival().ledger.footprints
+  for at, footprint in footprints {
+    share = F32(at) / F32(footprints.size)
+    heading = route.heading(share)
+    center = route.at(share) + heading.perpendicular() * if at % 2 == 0 { 5 } else { -5 }
+    color = on_card(animal.design.palette, Mark { stick: footprint.stick, pressure: :hard })
+    @stamp(footprint, center, heading, color)
+  }
+}
+
+// A fine line between the left and right feet, so that a sparse track can still be followed.
+fn Paving.thread(edit self, route: Route, color: Rgb) {
+  for step in 0..=2000 {
+    @ink(route.at(F32(step) / 2000), 1, color, offset => offset.length() < 0.7)
+  }
+}
+
+fn spot_at(point: Vec2) -> Spot {
+  Spot { x: point.x.floor().to_int_clamped(), y: point.y.floor().to_int_clamped() }
+}
+
+fn Paving.stamp(edit self, footprint: Footprint, center: Vec2, heading: Vec2, color: Rgb) {
+  middle = vec2(footprint_side, footprint_side) / 2
+  @ink(center, footprint_side, color, offset => {
+    footprint.pixels.has(spot_at(vec2(offset.dot(heading), heading.cross(offset)) + middle))
+  })
+}
+
+const pencil = srgb(0x9c9da3)
+
+// The chalk has all left, so this is only a surveyor's record of where it lay.
+fn Paving.outline(edit self, drawing: Sprite, route: Route) {
+  spots = Set.of(drawing.grains.map(grain => grain.spot))
+  facing = shading.sign(route.heading(0).x)
+  @ink(route.drawn_at, cell_width / 2, pencil, offset => {
+    spot = spot_at(vec2(cell_width / 2 + offset.x * facing, ground_row - 40 - offset.y))
+    spots.has(spot) and [(1, 0), (-1, 0), (0, 1), (0, -1)].any(((x, y)) => not spots.has(Spot {
+      x: spot.x + x,
+      y: spot.y + y,
+    }))
+  })
+}
