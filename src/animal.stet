@@ -29,6 +29,9 @@ fn Stage.new(caption: Str, ledger: Ledger, figure_at: fn(Int) -> Figure) -> Stag
 // All that's decided about an animal before it moves.
 pub data Design { species: Species, fate: Fate, hand: Hand, palette: Palette }
 
+// Such as "Horse, revised".
+pub fn Design.label(self) -> Text { "{@species.title}, {@fate.status}" }
+
 pub type Animal { pub readonly design: Design, pub readonly stages: List<Stage> }
   // It begins with no footprints, and every stage accounts for the chalk that it had then.
   claim @stages.size >= 2 and @stages[0].ledger.footprints.is_empty()

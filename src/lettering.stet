@@ -33,17 +33,31 @@ table glyph(letter: u8) -> Str? {
   'y'  => "09 23|49 10 00"
   'z'  => "09 49 03 43"
   'A'  => "03 3c 63|16 56"
+  'B'  => "03 0c 2c|~2c 5c 58 28|08 28|~28 58 53 23|23 03"
   'C'  => "~6a 5c 0c 03 53 65"
+  'D'  => "23 03 0c 2c|~2c 6c 63 23"
   'E'  => "5c 0c 03 53|08 48"
   'F'  => "5c 0c 03|08 48"
   'G'  => "~6a 5c 0c 03 63 67|67 37"
   'H'  => "0c 03|5c 53|08 58"
+  'I'  => "0c 03"
   'J'  => "4c 46|~46 43 03 05"
+  'K'  => "0c 03|5c 06|28 53"
   'L'  => "0c 03 53"
+  'M'  => "03 0c 36 6c 63"
+  'N'  => "03 0c 53 5c"
+  'O'  => "~07 0c 6c 63 03 07"
   'P'  => "03 0c 2c|~2c 5c 57 27|27 07"
+  'Q'  => "~07 0c 6c 63 03 07|45 62"
   'R'  => "03 0c 2c|~2c 5c 57 27|27 07|27 53"
   'S'  => "~5b 4c 0c 08 57 53 13 04"
+  'T'  => "0c 6c|3c 33"
   'U'  => "0c 06|~06 03 53 56|56 5c"
+  'V'  => "0c 33 6c"
+  'W'  => "0c 23 4b 63 8c"
+  'X'  => "0c 53|5c 03"
+  'Y'  => "0c 37 6c|37 33"
+  'Z'  => "0c 5c 03 53"
   '0'  => "~07 0c 4c 43 03 07"
   '1'  => "0a 2c 23"
   '2'  => "~0a 0c 4c 48 03|03 43"

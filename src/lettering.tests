@@ -30,3 +30,7 @@ test "a line that leaves the page is cut off" {
   pen.draw(edit page, [[vec2(-50, 0.5), vec2(50, 0.5)]])
   expect rows_of(page) == ["###", "..."]
 }
+
+expect "abcdefghijklmnopqrstuvwxyzABCDEFGHIJKLMNOPQRSTUVWXYZ0123456789-".bytes.all(
+  letter => glyph(letter) is not none
+)

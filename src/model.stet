@@ -1,12 +1,13 @@
 // The whole migration, presented as an architect's model.
 import random
-import shading { Rgb, Vec2, vec3 }
+import shading { Rgb, Vec2, Vec3, vec2, vec3 }
 import ./animal { Animal }
-import ./paving { Paving, on_card }
+import ./annotation { Note }
+import ./paving { Paving }
 import ./picture { Picture }
 import ./route { Route }
 import ./solids { Cutout, Scene, Solid }
-import ./sprite { Mark, Sprite, cell_width, ground_row }
+import ./sprite { Mark, Spot, Sprite, cell_width, ground_row }
 import ./street
 import ./studio { Camera }
 
@@ -19,13 +20,15 @@ fn camera_for(width: Width) -> Camera {
   Camera { target: vec3(616, 263, 105), width, height: width * 2 / 3, zoom: F32(width) / 1500 }
 }
 
-// A sprite cut out of card, standing with its feet at `place`.
+// A sprite cut out of card, standing with its feet at `place`. Its cut edge is darker, so that
+// even a white animal stands out.
 fn cut_out(drawn: Sprite, place: Vec2, faces_left: Bool, color_of: fn(Mark) -> Rgb) -> Solid {
-  height = ground_row + 1
+  (height, edge) = (ground_row + 1, drawn.edge())
   var cells: List<Rgb?> = List.filled(cell_width * height, none)
   for grain in drawn.grains {
     column = if faces_left { cell_width - 1 - grain.spot.x } else { grain.spot.x }
-    cells[(ground_row - grain.spot.y) * cell_width + column] = color_of(grain.mark)
+    shade: F32 = if edge.has(grain.spot) { 0.6 } else { 1 }
+    cells[(ground_row - grain.spot.y) * cell_width + column] = color_of(grain.mark) * shade
   }
 
   :cutout(Cutout {
@@ -44,23 +47,74 @@ fn cut_outs(animal: Animal, way: Route) -> List<Solid> {
   (palette, leaving, arrival) = (animal.design.palette, animal.stages[1], animal.arrival())
   [
     cut_out(leaving.frames[mid_stride], way.at(0.14), way.heading(0).x < 0, mark => {
-      on_card(palette, mark).mix(street.card, if mark.stick == :pupil { 0 } else { 0.15 })
+      palette.on_card(mark).mix(street.card, if mark.stick == :pupil { 0 } else { 0.15 })
     }),
-    cut_out(arrival.frames[mid_stride], way.at(1), false, mark => on_card(palette, mark)),
+    cut_out(arrival.frames[mid_stride], way.at(1), false, mark => palette.on_card(mark)),
+  ]
+}
+
+fn routes_for(seed: Int, herd: [Animal]) -> List<Route> {
+  var rng = random.stream(seed, 1)  // The herd itself was invented from stream 0.
+  route.plan(herd.size, edit rng)
+}
+
+fn scene_for(herd: [Animal], routes: [Route]) -> Scene {
+  var pieces = street.solids()
+  for at, animal in herd { pieces.append(cut_outs(animal, routes[at])) }
+  Scene(pieces)
+}
+
+// Where a pixel of an animal's cut-out is, once it's under the bench.
+fn on_arrival(spot: Spot, way: Route) -> Vec3 {
+  Vec3.of(way.at(1), 0)
+    + vec3(F32(spot.x - cell_width / 2) + 0.5, 0, F32(ground_row - spot.y) + 0.5)
+}
+
+// The labels go down in steps above the bench, so that no leader line crosses another's words.
+fn notes_for(herd: [Animal], routes: [Route]) -> List<Note> {
+  page = camera_for(usual_width)
+  arrivals = List.filled_by(herd.size, at => {
+    (design, ledger) = (herd[at].design, herd[at].arrival().ledger)
+    grains = herd[at].arrival().frames[mid_stride].grains
+    top = grains.map(grain => grain.spot.y).min() else panic("a sprite has an eye")
+    above_head = on_arrival(Spot { x: grains[0].spot.x, y: top - 7 }, routes[at])
+    Note {
+      heading: design.label(),
+      detail: "Now {design.fate.passes_for}. {ledger.left} of {ledger.start} pixels",
+      baseline: 62 + 294 * F32(at) / F32(herd.size - 1),
+      subject: page.project(above_head),
+    }
+  })
+
+  feet = page.project(street.bystander)
+  arrivals + [
+    Note {
+      heading: "Figure",
+      detail: "For scale only",
+      baseline: 1345,
+      subject: feet + vec2(0, 10),
+    },
   ]
 }
 
 pub fn draw(seed: Int, herd: [Animal], width: Width) -> Picture {
-  // The herd was invented from the seed's first stream.
-  var rng = random.stream(seed, 1), floor = Paving(), pieces = street.solids()
-  routes = route.plan(herd.size, edit rng)
-  for at, animal in herd {
-    floor.add_journey(animal, routes[at])
-    pieces.append(cut_outs(animal, routes[at]))
-  }
+  routes = routes_for(seed, herd)
+  var floor = Paving()
+  for at, animal in herd { floor.add_journey(animal, routes[at]) }
 
-  studio.photograph(Scene(pieces), camera_for(width), (point, hit) => {
+  var picture = studio.photograph(scene_for(herd, routes), camera_for(width), (point, hit) => {
     is_floor = hit.normal.z == 1 and point.z.abs() < 0.1
     (if is_floor { floor.color_at(point.xy()) } else { none }) else hit.color
   })
+
+  scale = F32(width) / usual_width
+  for note in notes_for(herd, routes) { note.write(edit picture, scale) }
+
+  footprints = herd.sum(animal => animal.arrival().ledger.footprints.size)
+  annotation.write_title(edit picture, scale, "Relocation of pavement drawings", [
+    "Presentation model, scheme {seed}. Card, basswood and chalk. Rain not shown.",
+    "{herd.size} animals, {footprints} footprints. All chalk accounted for.",
+  ])
+
+  picture
 }

@@ -1,17 +1,19 @@
 // The box of chalks, and the pavement that they're used on.
+import shading { Rgb, srgb }
 import ./picture { Color, hex }
 import ./sprite { Mark, Pressure }
 
-// In order around the colour wheel.
-pub table Chalk | color: Color {
-  pink          | hex(0xff9ec4)
-  red           | hex(0xff7468)
-  orange        | hex(0xffa04a)
-  yellow        | hex(0xffe066)
-  green         | hex(0x8fe07c)
-  mint          | hex(0x6fe3cf)
-  blue          | hex(0x7dbdff)
-  violet        | hex(0xc3a0ff)
+// In order around the colour wheel. Chalk is too pale to show on the model's white card, so there
+// it's printed in a stronger ink.
+pub table Chalk | color: Color  | ink: Rgb {
+  pink          | hex(0xff9ec4) | srgb(0xec5f9d)
+  red           | hex(0xff7468) | srgb(0xdf3a30)
+  orange        | hex(0xffa04a) | srgb(0xf0851c)
+  yellow        | hex(0xffe066) | srgb(0xe6bb12)
+  green         | hex(0x8fe07c) | srgb(0x4cab38)
+  mint          | hex(0x6fe3cf) | srgb(0x1cb3a0)
+  blue          | hex(0x7dbdff) | srgb(0x3382e0)
+  violet        | hex(0xc3a0ff) | srgb(0x8b5be0)
 }
 
 // A sheet's background. No mark has this colour, so a game can treat it as transparent.
@@ -35,4 +37,23 @@ pub fn Palette.color(self, mark: Mark) -> Color {
     :white => hex(0xffffff).mix(pavement, pavement_showing(mark.pressure))
     :pupil => hex(0x08080c)
   }
+}
+
+table card_showing(pressure: Pressure) -> F32 {
+  :hard           => 0
+  :firm           => 0.1
+  :light          => 0.24
+  :faint or :dust => 0.42
+}
+
+// A mark as it's printed in the model.
+pub fn Palette.on_card(self, mark: Mark) -> Rgb {
+  ink = match mark.stick {
+    :coat => @coat.ink
+    :trim => @trim.ink
+    :white => shading.white
+    :pupil => shading.black
+  }
+
+  ink.mix(shading.white, card_showing(mark.pressure))
 }

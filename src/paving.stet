@@ -3,9 +3,8 @@
 import shading { Rgb, Vec2, srgb, vec2 }
 import ./animal { Animal }
 import ./ledger { Footprint, footprint_side }
-import ./palette { Palette }
 import ./route { Route }
-import ./sprite { Mark, Pressure, Spot, Sprite, cell_width, ground_row }
+import ./sprite { Mark, Spot, Sprite, cell_width, ground_row }
 import ./street { pavement_size, slab_side }
 
 const dots_per_unit = 3
@@ -52,29 +51,15 @@ fn Paving.ink(edit self, center: Vec2, reach: F32, color: Rgb, is_inked: fn(Vec2
   }
 }
 
-table card_showing(pressure: Pressure) -> F32 {
-  :hard           => 0
-  :firm           => 0.1
-  :light          => 0.24
-  :faint or :dust => 0.42
-}
-
-// Chalk is pale, and has to be printed more strongly to show on white card.
-pub fn on_card(palette: Palette, mark: Mark) -> Rgb {
-  color = palette.color(Mark { stick: mark.stick, pressure: :hard })
-  levels = shading.rgb(F32(color.red), F32(color.green), F32(color.blue)) / 255
-  (levels.map(level => level.powi(4)) * 0.8).mix(street.card, card_showing(mark.pressure))
-}
-
 pub fn Paving.add_journey(edit self, animal: Animal, route: Route) {
   @outline(animal.stages[0].frames[animal.stages[0].frames.size - 1], route)
-  @thread(route, on_card(animal.design.palette, Mark { stick: :coat, pressure: :light }))
+  @thread(route, animal.design.palette.on_card(Mark { stick: :coat, pressure: :light }))
   footprints = animal.arrival().ledger.footprints
   for at, footprint in footprints {
     share = F32(at) / F32(footprints.size)
     heading = route.heading(share)
     center = route.at(share) + heading.perpendicular() * if at % 2 == 0 { 5 } else { -5 }
-    color = on_card(animal.design.palette, Mark { stick: footprint.stick, pressure: :hard })
+    color = animal.design.palette.on_card(Mark { stick: footprint.stick, pressure: :hard })
     @stamp(footprint, center, heading, color)
   }
 }
@@ -101,13 +86,9 @@ const pencil = srgb(0x9c9da3)
 
 // The chalk has all left, so this is only a surveyor's record of where it lay.
 fn Paving.outline(edit self, drawing: Sprite, route: Route) {
-  spots = Set.of(drawing.grains.map(grain => grain.spot))
+  edge = drawing.edge()
   facing = shading.sign(route.heading(0).x)
   @ink(route.drawn_at, cell_width / 2, pencil, offset => {
-    spot = spot_at(vec2(cell_width / 2 + offset.x * facing, ground_row - 40 - offset.y))
-    spots.has(spot) and [(1, 0), (-1, 0), (0, 1), (0, -1)].any(((x, y)) => not spots.has(Spot {
-      x: spot.x + x,
-      y: spot.y + y,
-    }))
+    edge.has(spot_at(vec2(cell_width / 2 + offset.x * facing, ground_row - 40 - offset.y)))
   })
 }

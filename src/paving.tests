@@ -17,7 +17,7 @@ test "every footprint is printed beside the route, in its own colour" {
   })
 
   for at, footprint in footprints {
-    color = on_card(walker.design.palette, Mark { stick: footprint.stick, pressure: :hard })
+    color = walker.design.palette.on_card(Mark { stick: footprint.stick, pressure: :hard })
     corner = vec2(100 + F32(at) * 5.5 - 3, if at % 2 == 0 { 302 } else { 292 })
     for pixel in footprint.pixels {
       expect floor.color_at(corner + vec2(F32(pixel.x), F32(pixel.y))) == color

@@ -18,14 +18,21 @@ pub table Species | title: Str {
 pub data Sacrifice { what: Text, after: Anatomy }
 
 // One way that a species' walk can go.
-pub data Fate { whole: Anatomy, sacrifices: List<Sacrifice> = [], passes_for: Text = "" }
+pub data Fate {
+  whole: Anatomy,
+  sacrifices: List<Sacrifice> = [],
+  passes_for: Text = "",
+  status: Text = "",  // what the architect would call the change
+}
 
 fn Fate.gives_up(self, what: Str, change: fn(Anatomy) -> Anatomy) -> Fate {
   after = change(@sacrifices.last()?.after else @whole)
   Fate { ..self, sacrifices: @sacrifices + [Sacrifice { what, after }] }
 }
 
-fn Fate.continues_as(self, passes_for: Str) -> Fate { Fate { ..self, passes_for } }
+fn Fate.continues_as(self, passes_for: Str, status: Str) -> Fate {
+  Fate { ..self, passes_for, status }
+}
 
 pub fn Species.fates(self) -> List<Fate> {
   match self {
@@ -69,7 +76,7 @@ fn elephant() -> List<Fate> {
       tail: :curl,
     })
 
-  [pig.continues_as("a serviceable pig")]
+  [pig.continues_as("a serviceable pig", "abridged")]
 }
 
 fn giraffe() -> List<Fate> {
@@ -121,7 +128,7 @@ fn giraffe() -> List<Fate> {
       ears: :floppy,
     })
 
-  [duck.continues_as("a sort of duck"), goat.continues_as("a plausible goat")]
+  [duck.continues_as("a sort of duck", "lowered"), goat.continues_as("a plausible goat", "amended")]
 }
 
 fn horse() -> List<Fate> {
@@ -181,7 +188,10 @@ fn horse() -> List<Fate> {
       back: :wing,
     })
 
-  [dachshund.continues_as("a dachshund, broadly"), goose.continues_as("a working goose")]
+  [
+    dachshund.continues_as("a dachshund, broadly", "revised"),
+    goose.continues_as("a working goose", "reconsidered"),
+  ]
 }
 
 fn lion() -> List<Fate> {
@@ -239,7 +249,10 @@ fn lion() -> List<Fate> {
       face: :pointed,
     })
 
-  [cat.continues_as("somebody's cat"), mouse.continues_as("a confident mouse")]
+  [
+    cat.continues_as("somebody's cat", "domestic scale"),
+    mouse.continues_as("a confident mouse", "not to scale"),
+  ]
 }
 
 fn crocodile() -> List<Fate> {
@@ -285,7 +298,10 @@ fn crocodile() -> List<Fate> {
       head: 7,
     })
 
-  [newt.continues_as("a newt, technically"), hedgehog.continues_as("a passable hedgehog")]
+  [
+    newt.continues_as("a newt, technically", "simplified"),
+    hedgehog.continues_as("a passable hedgehog", "made safe"),
+  ]
 }
 
 fn stegosaurus() -> List<Fate> {
@@ -321,7 +337,7 @@ fn stegosaurus() -> List<Fate> {
       face: :smile,
     })
 
-  [tortoise.continues_as("a competent tortoise")]
+  [tortoise.continues_as("a competent tortoise", "modernised")]
 }
 
 fn camel() -> List<Fate> {
@@ -357,7 +373,7 @@ fn camel() -> List<Fate> {
       ears: :floppy,
     })
 
-  [sheep.continues_as("a sheep, near enough")]
+  [sheep.continues_as("a sheep, near enough", "levelled")]
 }
 
 fn stag() -> List<Fate> {
@@ -388,7 +404,7 @@ fn stag() -> List<Fate> {
       face: :whiskers,
     })
 
-  [rabbit.continues_as("an adequate rabbit")]
+  [rabbit.continues_as("an adequate rabbit", "reduced")]
 }
 
 fn peacock() -> List<Fate> {
@@ -428,7 +444,10 @@ fn peacock() -> List<Fate> {
     leg_length: 8,
   })
 
-  [hen.continues_as("an ordinary hen"), chick.continues_as("a chick, again")]
+  [
+    hen.continues_as("an ordinary hen", "value-engineered"),
+    chick.continues_as("a chick, again", "first phase"),
+  ]
 }
 
 fn unicorn() -> List<Fate> {
@@ -475,5 +494,8 @@ fn unicorn() -> List<Fate> {
       neck_width: 6,
     })
 
-  [rhinoceros.continues_as("a small rhinoceros"), donkey.continues_as("a reliable donkey")]
+  [
+    rhinoceros.continues_as("a small rhinoceros", "as built"),
+    donkey.continues_as("a reliable donkey", "to budget"),
+  ]
 }

@@ -104,3 +104,9 @@ fn offer_neighbours(
     }
   }
 }
+
+// The pixels that have background on at least one side.
+pub fn Sprite.edge(self) -> Set<Spot> {
+  spots = Set.of(@grains.map(grain => grain.spot))
+  spots.filter(spot => Side.all.any(side => not spots.has(spot.beside(side))))
+}

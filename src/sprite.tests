@@ -29,3 +29,8 @@ test "the last pixel of chalk is the eye" {
   speck = draw(Spot { x: 9, y: 9 }, 1, _ => coat_at(0))
   expect speck.grains.map(grain => grain.mark.stick) == [Stick.pupil]
 }
+
+test "the edge of a cross is all but its middle" {
+  cross = draw(Spot { x: 9, y: 9 }, 5, spot => coat_at(squared_distance(spot, 9, 9)))
+  expect cross.edge().size == 4 and not cross.edge().has(Spot { x: 9, y: 9 })
+}
