@@ -1,6 +1,7 @@
 // These check the rules on the finished picture, by counting its pixels as a reader would.
 import random
 import ./hand { Hand }
+import ./herd
 import ./picture { Color }
 import ./species { Fate, Species }
 
@@ -32,6 +33,16 @@ fn pixels_moved(from: Map<(Int, Int), Color>, to: Map<(Int, Int), Color>) -> Int
   from.count((spot, _) => not to.has(spot))
 }
 
+// The leftmost column, the rightmost column and the top row.
+fn extent(chalk: Map<(Int, Int), Color>) -> [Int; 3] {
+  var left = 128, right = 0, top = 96
+  for (x, y), _ in chalk {
+    (left, right, top) = (min(left, x), max(right, x), min(top, y))
+  }
+
+  [left, right, top]
+}
+
 fn check_sheet(species: Species, fate: Fate, hand: Hand) {
   sheet = draw(Animal(Design { species, fate, hand, palette: Palette { coat: :mint, trim: :red } }))
   expect (sheet.width, sheet.height) == (2048, 576)
@@ -61,6 +72,12 @@ fn check_walk(frames: [Map<(Int, Int), Color>]) {
   // Nothing is squashed against the edge of the cell.
   for frame in frames { expect frame.all(((x, y), _) => 1 < x < 126 and y > 1) }
 
+  // No ear, tail or whisker drops out for a frame: the outermost pixels only move a little.
+  for at, frame in frames {
+    (now, next) = (extent(frame), extent(frames[(at + 1) % 12]))
+    for side in 0..3 { expect (now[side] - next[side]).abs() <= 5 }
+  }
+
   // Every frame moves, and going back to the first is no more of a jump than the other steps.
   steps = List.filled_by(11, at => pixels_moved(frames[at], frames[at + 1]))
   expect steps.all(moved => moved > 0)
@@ -81,4 +98,10 @@ test "so does one by the most generous hand, or the meanest" {
   )
 
   check_sheet(species, species.fates()[species.fates().size - 1], hand)
+}
+
+test "so does any animal that a seed invents" (seed: Int) {
+  set_time_limit(120s)
+  Design { species, fate, hand, .. } = herd.designs(seed)[0]
+  check_sheet(species, fate, hand)
 }
