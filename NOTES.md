@@ -16,3 +16,13 @@
    background.
 6. Every animal's track ends under the bench, and its arrival has a label.
 7. The same seed always gives the same pictures.
+
+## Other rules
+- No two animals in a herd share a species or a coat colour.
+- A footprint has the shape of the feet that the animal is wearing down to, so a giraffe's track
+  turns from hooves to webs. Trim that's given up, such as a mane, leaves prints of its own colour.
+- A drawing that's lying flat looks smaller, and the rest of its chalk lies around it as faint dust.
+  The dust counts as part of the animal.
+- Pictures of the same names are replaced, and nothing is removed. So an `--out` folder that's used
+  for two seeds may keep sheets from the first.
+- The exit code is 2 for a wrong command line, and 1 if a picture can't be saved.
