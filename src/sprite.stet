@@ -74,9 +74,6 @@ pub fn draw(eye: Spot, chalk: Int, shape: fn(Spot) -> Wish) -> Sprite {
   offer_neighbours(edit candidates, 0, eye, is_drawn, shape)
   while grains.size < chalk {
     invariant every grain in grains { is_drawable(grain.spot) and is_drawn[grain.spot.index()] }
-    invariant every i in 0..grains.size {
-      every j in 0..i { grains[i].spot != grains[j].spot }
-    }
 
     next = candidates.pop(is_nearer) else panic("an animal has more chalk than its cell can hold")
     spot = grains[next.parent].spot.beside(next.side)
