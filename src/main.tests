@@ -1,5 +1,6 @@
 // These tests run the real main on a simulated machine.
 import server/scenarios { CommandResult, read_file_bytes, run_command }
+import ./reader { chalk_in, from_ppm }
 
 fn with_tool(scene: fn()) {
   scenarios.run(main, autostart: false, files: [("taken", "")], scene)
@@ -21,6 +22,61 @@ test "it saves and lists a sheet for each animal, and then the migration" with s
       and file.starts_with("P6\n2048 576\n255\n")
     expect read_file_bytes("zoo/migration.ppm") is some(file)
       and file.starts_with("P6\n60 40\n255\n")
+  })
+}
+
+fn saved(path: Str) -> List<u8> {
+  read_file_bytes(path) else panic("a listed picture is missing")
+}
+
+test "each saved sheet has the pixels that its line says it has" with scenarios {
+  with_tool(() => {
+    lines = run_command("{each(1, -7)} --out zoo --width 60").stdout.lines().map(line => copy line)
+    expect lines.size >= 6
+    for line in lines[..lines.size - 1] {
+      [name, title, ..] = line.words().list() else panic("a line names a file and a species")
+      [left, start, _] =
+        line.words().filter_map(word => word.to_int()) else panic("it has 3 numbers")
+      expect name == "{title.lower_ascii().trim_suffix(",")}.ppm"
+
+      page = from_ppm(saved("zoo/{name}"))
+      for column in 0..12 {
+        expect chalk_in(page, 0, column).size == start and chalk_in(page, 5, column).size == left
+      }
+
+      expect chalk_in(page, 5, 12, cells: 2).size == start - left
+    }
+  })
+}
+
+test "the saved pictures are of the seed's own herd, in a folder named after it" with scenarios {
+  with_tool(() => {
+    expect run_command("17 --width 150").exit_code == 0
+    animals = herd.invent(17)
+    expect saved("herd/17/migration.ppm") == model.draw(17, animals, 150).ppm()
+    for animal in animals {
+      expect saved("herd/17/{animal.design.species.name}.ppm") == sheet.draw(animal).ppm()
+    }
+  })
+}
+
+test "a second seed replaces the pictures of the same names, and removes none" with scenarios {
+  with_tool(() => {
+    expect run_command("2 --out zoo --width 60").exit_code == 0
+    (camel, horse) = (saved("zoo/camel.ppm"), saved("zoo/horse.ppm"))
+
+    // This herd has a horse, and no camel.
+    expect run_command("1 --out zoo --width 60").exit_code == 0
+    expect saved("zoo/camel.ppm") == camel and saved("zoo/horse.ppm") != horse
+  })
+}
+
+test "a picture that can't be saved is reported, and isn't listed" with scenarios {
+  (name, listed) = each(("horse.ppm", 1), ("migration.ppm", 5))
+  scenarios.run(main, autostart: false, files: [("zoo/{name}/in-the-way", "")], () => {
+    result = run_command("2 --out zoo --width 60")
+    expect result.exit_code == 1 and result.stderr.contains(name)
+    expect result.stdout.lines().size == listed and not result.stdout.contains(name)
   })
 }
 

@@ -3,20 +3,8 @@ import random
 import ./hand { Hand }
 import ./herd
 import ./picture { Color }
+import ./reader { chalk_in }
 import ./species { Fate, Species }
-
-// The pixels that aren't background in a run of cells, from the top left of the first.
-fn chalk_in(sheet: Picture, row: Int, column: Int, cells: Int = 1) -> Map<(Int, Int), Color> {
-  var chalk = Map<(Int, Int), Color>()
-  for y in 0..96 {
-    for x in 0..128 * cells {
-      color = sheet.at(column * 128 + x, row * 96 + y)
-      if color != hex(0x33363d) { chalk[(x, y)] = color }
-    }
-  }
-
-  chalk
-}
 
 fn is_one_piece(chalk: Map<(Int, Int), Color>) -> Bool {
   var waiting: List<(Int, Int)> = [chalk.keys()[0]], reached = Set<(Int, Int)>()
