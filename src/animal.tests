@@ -33,3 +33,9 @@ test "an animal rises from the pavement, looks up, and looks ahead again" {
   expect frames[8].grains[0].spot.y < frames[5].grains[0].spot.y
   expect frames[11] == frames[5]
 }
+
+test "a giraffe's track turns from hooves to webs" {
+  footprints = invented(:giraffe, Species.giraffe.fates()[0], 1).arrival().ledger.footprints
+  expect footprints.first()?.pixels == Footprint.of(:hooves, :coat).pixels
+  expect footprints.last()?.pixels == Footprint.of(:webs, :coat).pixels
+}

@@ -34,3 +34,24 @@ test "a line that leaves the page is cut off" {
 expect "abcdefghijklmnopqrstuvwxyzABCDEFGHIJKLMNOPQRSTUVWXYZ0123456789-".bytes.all(
   letter => glyph(letter) is not none
 )
+
+// Other tests check a caption by writing it again with this pen, so they'd miss a wrong digit.
+test "the digits look like themselves" {
+  var page = Picture(80, 10, hex(0xffffff))
+  for digit in 0..10 {
+    pen.write(edit page, "{digit}", vec2(F32(digit * 8) + 1.5, 9.5))
+  }
+
+  expect rows_of(page) == [
+    "..###......#......###.....###.......#....#####.....##....#####....###.....###...",
+    "..#.#.....##.....#...#...#...#.....##....#........##.........#...#...#...#...#..",
+    ".#...#...#.#.....#...#.......#.....##....#........#.........#....#...#...#...#..",
+    ".#...#.....#.........#.......#....###....####....#..........#....#...#...#...#..",
+    ".#...#.....#........#......##.....#.#....#...#...####.......#.....###....#...#..",
+    ".#...#.....#........#........#...##.#........#...#...#.....#.....#...#....####..",
+    ".#...#.....#.......#.........#...######......#...#...#.....#.....#...#.......#..",
+    ".#...#.....#......##.........#......#........#...#...#.....#.....#...#......#...",
+    ".##.#......#......#......#...#......#....#...#...#...#....#......#...#.....##...",
+    "..###......#.....#####....###.......#.....###.....###.....#.......###.....##....",
+  ]
+}

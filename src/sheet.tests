@@ -31,8 +31,12 @@ fn extent(chalk: Map<(Int, Int), Color>) -> [Int; 3] {
   [left, right, top]
 }
 
-fn check_sheet(species: Species, fate: Fate, hand: Hand) {
-  sheet = draw(Animal(Design { species, fate, hand, palette: Palette { coat: :mint, trim: :red } }))
+fn design_of(species: Species, fate: Fate, hand: Hand) -> Design {
+  Design { species, fate, hand, palette: Palette { coat: :mint, trim: :red } }
+}
+
+fn check_sheet(design: Design) {
+  sheet = draw(Animal(design))
   expect (sheet.width, sheet.height) == (2048, 576)
 
   start = chalk_in(sheet, 0, 0).size
@@ -50,15 +54,55 @@ fn check_sheet(species: Species, fate: Fate, hand: Hand) {
       expect frame.keys().map(spot => spot.1).max() == 91
     }
 
+    check_caption(sheet, row, design.fate, frames[0].size, footprints)
+
     // The caption ends before the sheet does.
     expect chalk_in(sheet, row, 14, cells: 2).all(((x, _), _) => x < 252)
     if row > 0 { check_walk(frames) }
   }
 }
 
+// The caption tells the fate's story, and its numbers are the ones that were counted beside it.
+fn check_caption(sheet: Picture, row: Int, fate: Fate, left: Int, in_footprints: Int) {
+  story = match row {
+    0 => "Peels itself upright, considers the sky"
+    1 => "Sets off"
+    else => "Gives up {fate.sacrifices[row - 2].what}"
+  }
+
+  (bright, dim) = (Pen { color: hex(0xe8e6e0) }, Pen { color: hex(0x9a9ea8) })
+  account = "{left} left + {in_footprints} in footprints = {left + in_footprints}"
+  start = vec2(1800.5, F32(row * 96) + 54.5)
+  var page = Picture(2048, 576, hex(0x33363d))
+  bright.write(edit page, story, start)
+  dim.write(edit page, account, start + vec2(0, 17))
+  if row == 5 {
+    bright.write(edit page, "Continues as {fate.passes_for}", start + vec2(0, 34))
+  }
+
+  expect chalk_in(sheet, row, 14, cells: 2) == chalk_in(page, row, 14, cells: 2)
+}
+
+// How much of what's on the ground is found this far to the right in the loop's next frame.
+fn ground_carried(frames: [Map<(Int, Int), Color>], by: Int) -> Int {
+  List
+    .filled_by(12, at => {
+      frames[at].count(((x, y), _) => y == 91 and frames[(at + 1) % 12].has((x + by, y)))
+    })
+    .sum()
+}
+
 fn check_walk(frames: [Map<(Int, Int), Color>]) {
   // Nothing is squashed against the edge of the cell.
   for frame in frames { expect frame.all(((x, y), _) => 1 < x < 126 and y > 1) }
+
+  // It faces right, and walks that way: the feet that are on the ground slide to the left.
+  for frame in frames {
+    expect frame.all(((x, _), color) => color != hex(0x08080c) or x > 64)
+  }
+
+  expect [-1, -2].sum(by => ground_carried(frames, by))
+    > [1, 2].sum(by => ground_carried(frames, by))
 
   // No ear, tail or whisker drops out for a frame: the outermost pixels only move a little.
   for at, frame in frames {
@@ -75,7 +119,7 @@ fn check_walk(frames: [Map<(Int, Int), Color>]) {
 test "every fate's sheet keeps the rules" {
   species = each(Species.all)
   var rng = random.new(Int(species))
-  for fate in species.fates() { check_sheet(species, fate, Hand.invent(edit rng)) }
+  for fate in species.fates() { check_sheet(design_of(species, fate, Hand.invent(edit rng))) }
 }
 
 test "so does one by the most generous hand, or the meanest" {
@@ -85,11 +129,22 @@ test "so does one by the most generous hand, or the meanest" {
     Hand { body: vec2(0.92, 0.88), legs: 0.8, neck: 0.92, head: 0.95, wobble: 500 },
   )
 
-  check_sheet(species, species.fates()[species.fates().size - 1], hand)
+  check_sheet(design_of(species, species.fates()[species.fates().size - 1], hand))
 }
 
-test "so does any animal that a seed invents" (seed: Int) {
+test "so does any animal that a seed invents, in its own colours" (seed: Int) {
   set_time_limit(120s)
-  Design { species, fate, hand, .. } = herd.designs(seed)[0]
-  check_sheet(species, fate, hand)
+  check_sheet(herd.designs(seed)[0])
+}
+
+test "a lion's mane is left in prints of its own colour, and its shoulders in the coat's" {
+  var rng = random.new(1)
+  sheet = draw(Animal(design_of(:lion, Species.lion.fates()[0], Hand.invent(edit rng))))
+  (mint, red) = (hex(0x61b9ac), hex(0xce655e))
+  prints = List.filled_by(6, row => chalk_in(sheet, row, 12, cells: 2))
+  expect prints[5].all((_, color) => color == mint or color == red)
+
+  added = List.filled_by(5, row => prints[row + 1].filter((spot, _) => not prints[row].has(spot)))
+  expect added[1].count((_, color) => color == red) > 300
+  expect added[2].count((_, color) => color == mint) > 300
 }
