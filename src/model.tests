@@ -1,5 +1,9 @@
 import ./animal { Design }
 import ./herd
+import ./lettering { Pen }
+import ./palette { Chalk }
+import ./picture { Color, hex }
+import ./solids { Ray }
 import ./species { Species }
 
 // Between them, these seeds have herds of each size.
@@ -20,8 +24,7 @@ test "the camera can see every arrival's eye, though it's under the bench" {
   }
 }
 
-test "every arrival has a label that's in the picture, and clear of the others and their leaders" {
-  seed = each(seeds)
+fn check_labels_are_clear(seed: Int) {
   animals = herd.invent(seed)
   notes = notes_for(animals, routes_for(seed, animals))
   for at, animal in animals {
@@ -34,6 +37,15 @@ test "every arrival has a label that's in the picture, and clear of the others a
   }
 }
 
+test "every arrival has a label that's in the picture, and clear of the others and their leaders" {
+  check_labels_are_clear(each(seeds))
+}
+
+test "and so does every arrival of any seed" (seed: Int) {
+  set_time_limit(120s)
+  check_labels_are_clear(seed)
+}
+
 test "every fate's label can be lettered, and one of them is Horse, revised" {
   sample = herd.designs(1)[0]
   labels = Species.all.flat_map(
@@ -43,4 +55,143 @@ test "every fate's label can be lettered, and one of them is Horse, revised" {
   for heading in labels {
     expect Note { heading, detail: "", baseline: 0, subject: vec2(0, 0) }.bounds().1.x < 400
   }
+}
+
+// The rest of these read the finished picture. It isn't of the usual width, so that a note which
+// wasn't scaled would fail them.
+const test_width = 1500
+const test_scale: F32 = 1500.0 / 2100.0
+
+fn color_under(photo: Picture, point: Vec2) -> Color {
+  photo.at(point.x.floor().to_int_clamped(), point.y.floor().to_int_clamped())
+}
+
+// What's left of a colour without its grey.
+fn tint(red: F32, green: F32, blue: F32) -> Vec3 {
+  vec3(red, green, blue) - vec3(1, 1, 1) * ((red + green + blue) / 3)
+}
+
+// The ink that's nearest in hue, or none if the pixel is as grey as card, in light or in shade.
+fn ink_of(color: Color) -> Chalk? {
+  seen = tint(F32(color.red), F32(color.green), F32(color.blue))
+  if seen.length() < 25 { return none }
+
+  Chalk.all.max_by(chalk => {
+    ink = chalk.ink.to_srgb()
+    tint(ink.r, ink.g, ink.b).normalize_or_zero().dot(seen)
+  })
+}
+
+fn is_floor_in_view(scene: Scene, camera: Camera, point: Vec2) -> Bool {
+  ray = camera.ray_through(camera.project(Vec3.of(point, 0)))
+  scene.hit(ray) is some(hit) and ray.at(hit.distance).z.abs() < 0.1
+}
+
+// Each footprint is on the animal's own route, unless a cut-out is standing in front of it.
+fn check_track(photo: Picture, scene: Scene, animal: Animal, way: Route) {
+  (camera, palette) = (camera_for(test_width), animal.design.palette)
+  footprints = animal.arrival().ledger.footprints
+  var seen = 0
+  for at, footprint in footprints {
+    share = F32(at) / F32(footprints.size)
+    center = way.at(share) + way.heading(share).perpendicular() * if at % 2 == 0 { 5 } else { -5 }
+    patch = List.filled_by(25, i => center + vec2(F32(i % 5 - 2), F32(i / 5 - 2)))
+    if not patch.all(point => is_floor_in_view(scene, camera, point)) { continue }
+
+    ink = if footprint.stick == :trim { palette.trim } else { palette.coat }
+    expect patch.any(point => ink_of(color_under(photo, camera.project(Vec3.of(point, 0)))) == ink)
+    seen += 1
+  }
+
+  expect seen * 4 >= footprints.size * 3
+}
+
+// Where a pixel of a cut-out is in the picture.
+fn seen_at(spot: Spot, place: Vec2, facing: F32) -> Vec2 {
+  offset = vec3((F32(spot.x) - 63.5) * facing, 0, 91.5 - F32(spot.y))
+  camera_for(test_width).project(Vec3.of(place, 0) + offset)
+}
+
+fn check_cut_out(photo: Picture, frame: Sprite, coat: Chalk, place: Vec2, facing: F32) {
+  // A pixel's neighbours blur into it, and a faint mark is nearly white. So only those that are
+  // surrounded by stronger marks of the coat can be read.
+  strong = frame.grains.filter(grain => grain.mark.stick == :coat and grain.mark.pressure != :faint)
+  in_coat = Set.of(strong.map(grain => grain.spot))
+  inside = in_coat.keys().filter(spot => {
+    List
+      .filled_by(9, i => Spot { x: spot.x + i % 3 - 1, y: spot.y + i / 3 - 1 })
+      .all(near => in_coat.has(near))
+  })
+
+  expect inside.size > 10
+  for spot in inside {
+    expect ink_of(color_under(photo, seen_at(spot, place, facing))) == coat
+  }
+
+  // A pupil is under two pixels tall here, so its darkest may be a quarter white.
+  pupil = frame.grains
+    .filter(grain => grain.mark.stick == :pupil)
+    .map(grain => color_under(photo, seen_at(grain.spot, place, facing)))
+  expect pupil.any(color => max(color.red, max(color.green, color.blue)) < 140)
+}
+
+// The picture is dark wherever these words would be, and light between their strokes.
+fn check_words(photo: Picture, words: Str, start: Vec2, size: F32, weight: F32) {
+  pen = Pen { color: hex(0x000000), size: size * test_scale, weight: weight * test_scale }
+  corner = start * test_scale - vec2(0, pen.size)
+  var page = Picture(photo.width, photo.height, hex(0xffffff))
+  pen.write(edit page, words, start * test_scale)
+  for y in 0..=pen.size.to_int_clamped() {
+    for x in 0..(pen.width_of(words) + pen.size).to_int_clamped() {
+      point = corner + vec2(F32(x), F32(y))
+      (wanted, found) = (color_under(page, point).green, color_under(photo, point).green)
+      if wanted < 60 { expect found < 145 }
+      if wanted == 255 { expect found > 145 }
+    }
+  }
+}
+
+// The label's leader runs down from its words, and ends in a dot just above the animal's head.
+fn check_label(photo: Picture, animal: Animal, place: Vec2, note: Note) {
+  Design { species, fate, .. } = animal.design
+  (first, last) = (animal.stages[0].frames[0].grains, animal.arrival().frames[mid_stride].grains)
+  start = vec2(note.subject.x + 10, note.baseline)
+  check_words(photo, "{species.title}, {fate.status}", start, 17, 1.9)
+  detail = "Now {fate.passes_for}. {last.size} of {first.size} pixels"
+  check_words(photo, detail, start + vec2(0, 20), 11.5, 1.25)
+
+  (dot, eye) = (note.subject * test_scale, seen_at(last[0].spot, place, 1))
+  expect (dot.x - eye.x).abs() < 0.1 and 5 < eye.y - dot.y < 35
+  expect color_under(photo, dot) == hex(0x4a4b50)
+  for y in (note.baseline * test_scale).to_int_clamped()..dot.y.to_int_clamped() {
+    expect color_under(photo, vec2(dot.x, F32(y))).green < 190
+  }
+}
+
+fn is_under_the_seat(point: Vec2) -> Bool {
+  ray = Ray { origin: Vec3.of(point, 1), direction: vec3(0.0001, 0.0001, 1) }
+  Scene(street.solids()).hit(ray) is some(hit) and 100 < hit.distance < 135
+}
+
+test "in the picture, every animal has its own track to a labelled place under the bench" {
+  set_time_limit(120s)
+  seed = each(1, 2)
+  animals = herd.invent(seed)
+  photo = draw(seed, animals, test_width)
+  routes = routes_for(seed, animals)
+  (scene, notes) = (scene_for(animals, routes), notes_for(animals, routes))
+  for at, animal in animals {
+    (way, coat) = (routes[at], animal.design.palette.coat)
+    expect is_under_the_seat(way.at(1)) and not is_under_the_seat(way.at(0))
+    check_track(photo, scene, animal, way)
+
+    facing = shading.sign(way.heading(0).x)
+    check_cut_out(photo, animal.stages[1].frames[mid_stride], coat, way.at(0.14), facing)
+    check_cut_out(photo, animal.arrival().frames[mid_stride], coat, way.at(1), 1)
+    check_label(photo, animal, way.at(1), notes[at])
+  }
+
+  check_words(photo, "Relocation of pavement drawings", vec2(72, 1268), 31, 2.7)
+  totals = if seed == 1 { "7 animals, 478 footprints." } else { "5 animals, 405 footprints." }
+  check_words(photo, "{totals} All chalk accounted for.", vec2(72, 1335), 14.5, 1.5)
 }
