@@ -31,21 +31,22 @@ pub fn Paving.new() -> Paving {
 }
 
 // None if the point is off the pavement.
-pub fn Paving.color_at(self, point: Vec2) -> Rgb? { @dots[try @index_of(point)] }
+pub fn Paving.color_at(self, point: Vec2) -> Rgb? {
+  @dots[try @index_of(dots_in(point.x), dots_in(point.y))]
+}
 
-fn Paving.index_of(self, point: Vec2) -> Int? {
-  (x, y) = (dots_in(point.x), dots_in(point.y))
+fn Paving.index_of(self, x: Int, y: Int) -> Int? {
   if 0 <= x < @width and 0 <= y < @height { y * @width + x } else { none }
 }
 
 // Colours the dots within `reach` of `center` for whose offset `is_inked` is true.
 fn Paving.ink(edit self, center: Vec2, reach: F32, color: Rgb, is_inked: fn(Vec2) -> Bool) {
-  dots = dots_in(reach)
+  // Only the center is rounded. Rounding each dot's own position would skip some rows and columns.
+  (column, row, dots) = (dots_in(center.x), dots_in(center.y), dots_in(reach))
   for y in -dots..=dots {
     for x in -dots..=dots {
-      offset = vec2(F32(x), F32(y)) / dots_per_unit
-      if is_inked(offset) {
-        @dots[@index_of(center + offset) else panic("routes keep to the pavement")] = color
+      if is_inked(vec2(F32(x), F32(y)) / dots_per_unit) {
+        @dots[@index_of(column + x, row + y) else panic("routes keep to the pavement")] = color
       }
     }
   }

@@ -24,3 +24,20 @@ test "every footprint is printed beside the route, in its own colour" {
     }
   }
 }
+
+test "a pencil line is left around the original drawing, facing the way that it went" {
+  walker = Animal(herd.designs(1)[0])
+  (middle, facing) = (each(F32(72), 500), each(F32(1), -1))
+  var floor = Paving()
+  floor.add_journey(walker, Route {
+    drawn_at: vec2(middle, 100),
+    path: [vec2(500, 300), vec2(500 + 400 * facing, 300)],
+  })
+
+  standing = walker.stages[0].frames[11]
+  edge = standing.edge()
+  for grain in standing.grains {
+    point = vec2(middle + (F32(grain.spot.x) - 63.5) * facing, 150.5 - F32(grain.spot.y))
+    expect (floor.color_at(point) == pencil) == edge.has(grain.spot)
+  }
+}
