@@ -38,6 +38,13 @@ pub type Animal { pub readonly design: Design, pub readonly stages: List<Stage> 
   claim every stage in @stages { stage.ledger.start == @stages[0].ledger.left }
   // Each stage is smaller than the one before.
   claim every i in 1..@stages.size { @stages[i].ledger.left < @stages[i - 1].ledger.left }
+  // Footprints stay where they were made: each stage has those of the one before, and then more.
+  claim every i in 1..@stages.size { walked_on(@stages[i - 1].ledger, @stages[i].ledger) }
+
+spec fn walked_on(earlier: Ledger, later: Ledger) -> Bool {
+  earlier.footprints.is_prefix_of(later.footprints)
+    and earlier.footprints.size < later.footprints.size
+}
 
 // Besides what it gives up, an animal shrinks all over by this much at each stage.
 const wear: F32 = 0.035
@@ -72,6 +79,7 @@ fn trim_in(drawn: Sprite) -> Int { drawn.grains.count(grain => grain.mark.stick 
 // Walks until there's only enough chalk for the next anatomy, and draws that one's walking loop.
 fn Stage.next(self, caption: Str, hand: Hand, anatomy: Anatomy, scale: F32) -> Stage {
   claim result.ledger.start == @ledger.start and result.ledger.left < @ledger.left
+  claim walked_on(@ledger, result.ledger)
 
   standing = hand.figure(anatomy, scale, Pose {})
   needed = standing.area()

@@ -5,7 +5,14 @@ import ./sprite { Spot, Stick }
 // A footprint's pixels are within a square of this side. Its toes point right.
 pub const footprint_side = 7
 
-pub data Footprint { stick: Stick, pixels: List<Spot> }
+pub type Footprint { pub readonly stick: Stick, pub readonly pixels: List<Spot> }
+  // It stays in its square, and no pixel is paid for twice.
+  claim every pixel in @pixels {
+    0 <= pixel.x < footprint_side and 0 <= pixel.y < footprint_side
+  }
+  claim every i in 0..@pixels.size {
+    every j in 0..i { @pixels[i] != @pixels[j] }
+  }
 
 table sole(feet: Feet) -> Str {
   :stumps => "....... .####.# #####.. #####.# #####.. .####.# ......."
@@ -15,10 +22,15 @@ table sole(feet: Feet) -> Str {
 }
 
 pub fn Footprint.of(feet: Feet, stick: Stick) -> Footprint {
+  rows = sole(feet).words().list()
   var pixels = List<Spot>()
-  for y, row in sole(feet).words().list() {
-    for x, byte in row.bytes {
-      if byte == '#' { pixels.push(Spot { x, y }) }
+  for y in 0..footprint_side {
+    invariant every pixel in pixels { pixel.y < y }
+
+    for x in 0..footprint_side {
+      invariant every pixel in pixels { pixel.y < y or (pixel.y == y and pixel.x < x) }
+
+      if rows[y][x] == '#' { pixels.push(Spot { x, y }) }
     }
   }
 
@@ -47,6 +59,7 @@ pub fn Ledger.new(start: Int) -> Ledger {
 pub fn Ledger.walk(edit self, footprint: Footprint, down_to: Int) {
   require 0 < footprint.pixels.size < @left, down_to > 0
   claim @start == old @start and @left < old @left
+  claim (old @footprints).is_prefix_of(@footprints)
 
   @step(footprint)
   while @left - footprint.pixels.size >= down_to { @step(footprint) }

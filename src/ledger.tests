@@ -14,6 +14,8 @@ test "even a walk to nowhere costs a footprint" {
 }
 
 test "every footprint fits its square" {
-  pixels = Footprint.of(each(Feet.all), :coat).pixels
+  feet = each(Feet.all)
+  expect sole(feet).words().map(row => row.size) == List.filled(7, 7)
+  pixels = Footprint.of(feet, :coat).pixels
   expect pixels.all(spot => spot.x < footprint_side and spot.y < footprint_side)
 }
