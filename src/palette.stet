@@ -19,6 +19,8 @@ pub table Chalk | color: Color  | ink: Rgb {
 // A sheet's background. No mark has this colour, so a game can treat it as transparent.
 pub const pavement = hex(0x33363d)
 
+pub const pupil_color = hex(0x08080c)
+
 // The two sticks that an animal is drawn with.
 pub data Palette { coat: Chalk, trim: Chalk }
 
@@ -30,12 +32,24 @@ table pavement_showing(pressure: Pressure) -> F32 {
   :hard  => 0
 }
 
+// The build works out every shade of every stick, so the proof needn't reason about floats.
+const chalk_shades = Chalk.all.map(chalk => shades_of(chalk.color))
+const white_shades = shades_of(hex(0xffffff))
+
+fn shades_of(chalk: Color) -> List<Color> {
+  Pressure.all.map(pressure => chalk.mix(pavement, pavement_showing(pressure)))
+}
+
 pub fn Palette.color(self, mark: Mark) -> Color {
+  // All chalk shows, and nothing but a pupil looks like one.
+  claim result != pavement
+  claim (result == pupil_color) == (mark.stick == :pupil)
+
   match mark.stick {
-    :coat => @coat.color.mix(pavement, pavement_showing(mark.pressure))
-    :trim => @trim.color.mix(pavement, pavement_showing(mark.pressure))
-    :white => hex(0xffffff).mix(pavement, pavement_showing(mark.pressure))
-    :pupil => hex(0x08080c)
+    :coat => chalk_shades[Int(@coat)][Int(mark.pressure)]
+    :trim => chalk_shades[Int(@trim)][Int(mark.pressure)]
+    :white => white_shades[Int(mark.pressure)]
+    :pupil => pupil_color
   }
 }
 
