@@ -19,7 +19,13 @@ pub fn Color.mix(self, other: Color, share: F32) -> Color {
   }
 }
 
-pub type Picture { pub readonly width: Int, pub readonly height: Int, pixels: List<Color> }
+// Its pixels are in rows, from the top.
+pub type Picture {
+  pub readonly width: Int,
+  pub readonly height: Int,
+  pub readonly pixels: List<Color>,
+}
+  claim @width > 0 and @height > 0 and @pixels.size == @width * @height
 
 pub fn Picture.new(width: Int, height: Int, background: Color) -> Picture {
   require width > 0, height > 0
@@ -40,6 +46,11 @@ pub fn Picture.set(edit self, x: Int, y: Int, color: Color) {
 }
 
 pub fn Picture.ppm(self) -> List<u8> {
+  // The file is a header with the picture's size, and then just its pixels, in order.
+  spec header =
+    "P6\n".bytes + signed_decimal(@width) + " ".bytes + signed_decimal(@height) + "\n255\n".bytes
+  claim result == header + @pixels.flat_map(pixel => [pixel.red, pixel.green, pixel.blue])
+
   var file = "P6\n{@width} {@height}\n255\n".into_bytes()
   for pixel in @pixels { file.extend([pixel.red, pixel.green, pixel.blue]) }
   file
