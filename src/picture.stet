@@ -33,6 +33,18 @@ pub fn Picture.new(width: Int, height: Int, background: Color) -> Picture {
   Picture { width, height, pixels: List.filled(width * height, background) }
 }
 
+pub fn Picture.filled_by(width: Int, height: Int, color_at: fn(Int, Int) -> Color) -> Picture {
+  require width > 0, height > 0
+
+  pixels = List.filled_by(width * height, at => color_at(at % width, at / width))
+  Picture { width, height, pixels }
+}
+
+// For claims. It's none outside the picture.
+pub spec fn Picture.pixel(self, x: Int, y: Int) -> Color? {
+  if 0 <= x < @width and 0 <= y < @height { @pixels.get(y * @width + x) } else { none }
+}
+
 pub fn Picture.at(self, x: Int, y: Int) -> Color {
   require 0 <= x < @width, 0 <= y < @height
 

@@ -1,53 +1,142 @@
 // An animal's animation sheet: a grid of cells, with a row for each stage. To the right of a row's
 // frames are two cells of all the footprints so far, and then two for its caption.
+part proofs/sheet
+
 import shading { vec2 }
-import ./animal { Animal, Design, Stage, frames_per_stage }
-import ./ledger { Footprint, Ledger, footprint_side }
+import ./animal { Animal, Stage, frames_per_stage }
+import ./cells { chalk_on, draw_footprints, draw_frame, shows_footprints, shows_frame }
+import ./ledger { Footprint, Ledger }
 import ./lettering { Pen }
 import ./palette { Palette, pavement }
 import ./picture { Picture, hex }
-import ./sprite { Mark, cell_height, cell_width, ground_row }
+import ./sprite { Sprite, cell_height, cell_width }
 
 const footprints_left = frames_per_stage * cell_width
 const caption_left = footprints_left + 2 * cell_width
 const sheet_width = caption_left + 2 * cell_width
 
-pub fn draw(animal: Animal) -> Picture {
-  Design { palette, fate, .. } = animal.design
-  var sheet = Picture(sheet_width, animal.stages.size * cell_height, pavement)
-  for row, stage in animal.stages {
-    top = row * cell_height
-    for column, frame in stage.frames {
-      for grain in frame.grains {
-        sheet.set(column * cell_width + grain.spot.x, top + grain.spot.y, palette.color(grain.mark))
-      }
-    }
+// How many pixels aren't background in a frame's cell, and in the two cells of a row's footprints.
+// The claims use README.md's numbers, and not the code's constants, since a game relies on them.
+spec fn chalk_in_frame(sheet: Picture, row: Int, column: Int) -> Int {
+  range_list(0, 128 * 96)
+    .count(at => sheet.pixel(column * 128 + at % 128, row * 96 + at / 128) != pavement)
+}
 
-    draw_footprints(edit sheet, top, stage.ledger.footprints, palette)
-    write_caption(
-      edit sheet,
-      top,
-      stage,
-      if row == animal.stages.size - 1 { fate.passes_for } else { none },
+spec fn chalk_in_footprints(sheet: Picture, row: Int) -> Int {
+  range_list(0, 256 * 96)
+    .count(at => sheet.pixel(12 * 128 + at % 256, row * 96 + at / 256) != pavement)
+}
+
+// The three parts are drawn separately, so none of them can stray into another's cells.
+pub fn draw(animal: Animal) -> Picture {
+  claim result.width == 16 * 128 and result.height == animal.stages.size * 96
+
+  // Count any frame, add the footprints beside it, and you get what the animal started with.
+  claim every row in 0..animal.stages.size {
+    every column in 0..12 {
+      chalk_in_frame(result, row, column) + chalk_in_footprints(result, row)
+        == chalk_in_frame(result, 0, 0)
+    }
+  }
+
+  // Each row shows a smaller creature than the row above.
+  claim every row in 1..animal.stages.size {
+    every column in 0..12 {
+      chalk_in_frame(result, row, column) < chalk_in_frame(result, row - 1, column)
+    }
+  }
+
+  // The cells show the animal's own frames and footprints, so what's true of those can be seen.
+  claim every row, stage in animal.stages {
+    every column, frame in stage.frames {
+      shows_frame(result, column * 128, row * 96, frame, animal.design.palette)
+    }
+  }
+
+  claim every row, stage in animal.stages {
+    shows_footprints(result, 12 * 128, row * 96, stage.ledger.footprints, animal.design.palette)
+  }
+
+  palette = animal.design.palette
+  frames = animal.stages.map(stage => stage.frames.map(frame => draw_frame(frame, palette)))
+  footprints = animal.stages.map(stage => draw_footprints(stage.ledger.footprints, palette))
+  captions = draw_captions(animal)
+  sheet = Picture.filled_by(sheet_width, animal.stages.size * cell_height, (x, y) => {
+    (row, down) = (y / cell_height, y % cell_height)
+    if x < footprints_left {
+      frames[row][x / cell_width].at(x % cell_width, down)
+    } else if x < caption_left {
+      footprints[row].at(x - footprints_left, down)
+    } else {
+      captions.at(x, y)
+    }
+  })
+
+  prove every row in 0..animal.stages.size {
+    every column in 0..12 { has_copy(sheet, column * 128, row * 96, frames[row][column]) }
+  }
+
+  prove every row in 0..animal.stages.size { has_copy(sheet, 12 * 128, row * 96, footprints[row]) }
+  prove every row in 0..animal.stages.size {
+    every column in 0..12 {
+      chalk_in_frame(sheet, row, column) == chalk_on(frames[row][column])
+    }
+  } by {
+    frame_copy_counts(sheet, row, column, frames[row][column])
+  }
+
+  prove every row in 0..animal.stages.size {
+    chalk_in_footprints(sheet, row) == chalk_on(footprints[row])
+  } by {
+    footprints_copy_counts(sheet, row, footprints[row])
+  }
+
+  prove every row, stage in animal.stages {
+    every column in 0..12 { chalk_in_frame(sheet, row, column) == stage.ledger.left }
+  }
+
+  prove every row, stage in animal.stages {
+    chalk_in_footprints(sheet, row) == stage.ledger.start - stage.ledger.left
+  }
+
+  prove every row, stage in animal.stages {
+    every column, frame in stage.frames {
+      shows_frame(sheet, column * 128, row * 96, frame, palette)
+    }
+  } by {
+    copy_shows_frame(sheet, column * 128, row * 96, frames[row][column], frame, palette)
+  }
+
+  prove every row, stage in animal.stages {
+    shows_footprints(sheet, 12 * 128, row * 96, stage.ledger.footprints, palette)
+  } by {
+    copy_shows_footprints(
+      sheet,
+      12 * 128,
+      row * 96,
+      footprints[row],
+      stage.ledger.footprints,
+      palette,
     )
   }
 
   sheet
 }
 
-const footprints_per_line = 30
-const footprint_lines = 8
-
-// Left and right feet alternate, in lines that pile up from the ground.
-fn draw_footprints(edit sheet: Picture, top: Int, footprints: [Footprint], palette: Palette) {
-  require footprints.size <= footprints_per_line * footprint_lines
-
-  for at, footprint in footprints {
-    x = footprints_left + 8 + at % footprints_per_line * (footprint_side + 1)
-    y = top + ground_row + 3 - (at / footprints_per_line + 1) * (footprint_side + 4) + at % 2 * 2
-    color = palette.color(Mark { stick: footprint.stick, pressure: :firm })
-    for pixel in footprint.pixels { sheet.set(x + pixel.x, y + pixel.y, color) }
+// A whole sheet that has only its captions.
+fn draw_captions(animal: Animal) -> Picture {
+  var sheet = Picture(sheet_width, animal.stages.size * cell_height, pavement)
+  for row, stage in animal.stages {
+    is_last = row == animal.stages.size - 1
+    write_caption(
+      edit sheet,
+      row * cell_height,
+      stage,
+      if is_last { animal.design.fate.passes_for } else { none },
+    )
   }
+
+  sheet
 }
 
 fn write_caption(edit sheet: Picture, top: Int, stage: Stage, passes_for: Str?) {

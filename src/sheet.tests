@@ -1,5 +1,6 @@
 // These check the rules on the finished picture, by counting its pixels as a reader would.
 import random
+import ./animal { Design }
 import ./hand { Hand }
 import ./herd
 import ./picture { Color }
