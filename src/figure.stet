@@ -3,7 +3,7 @@
 //
 // Lengths are in pixels. The origin is on the ground in the middle of the cell, and y points up.
 import shading { Vec2, vec2 }
-import ./sprite { Mark, Pressure, Spot, Sprite, Stick, Wish }
+import ./sprite { Eye, Mark, Pressure, Spot, Sprite, Stick, Wish }
 
 pub type Shape =
   | stroke(from: Vec2, to: Vec2, from_radius: F32, to_radius: F32)
@@ -199,20 +199,7 @@ fn Figure.wish_at(self, point: Vec2) -> Wish {
   Wish { distance, mark }
 }
 
-// The eye is the same few pixels at every size. `eye` is the top left of its pupil.
-fn Figure.eye_stick(self, eye: Spot, spot: Spot) -> Stick? {
-  (right, down) = (spot.x - eye.x, spot.y - eye.y)
-  if 0 <= right <= 1 and 0 <= down <= 1 { return :pupil }
-
-  from_middle = vec2(F32(right), F32(down) - if @is_looking_up { 1.5 } else { 0.5 })
-  if from_middle.length() < 2.8 { :white } else { none }
-}
-
-fn Figure.wish(self, eye: Spot, spot: Spot) -> Wish {
-  if @eye_stick(eye, spot) is some(stick) {
-    return Wish { distance: -F32.infinity(), mark: Mark { stick, pressure: :hard } }
-  }
-
+fn Figure.wish(self, spot: Spot) -> Wish {
   fold = @fold else return @wish_at(center_of(spot))
   point = fold.undo(center_of(spot))
   var wish = @wish_at(point)
@@ -223,16 +210,24 @@ fn Figure.wish(self, eye: Spot, spot: Spot) -> Wish {
   wish
 }
 
-// How many pixels of chalk an upright figure would like.
+fn Figure.drawn_eye(self) -> Eye {
+  Eye {
+    spot: spot_at(@fold.map(fold => fold.apply(@eye)) else @eye),
+    is_looking_up: @is_looking_up,
+  }
+}
+
+// How many pixels of chalk an upright figure would like. That covers any of its eye that sticks
+// out.
 pub fn Figure.area(self) -> Int {
   require @fold is none
 
-  var area = 0
+  var area = @drawn_eye().grains().count(grain => not (@wish(grain.spot).distance < 0))
   (low, high) = @bounds()
-  (lower_left, upper_right, eye) = (spot_at(low - 3), spot_at(high + 3), spot_at(@eye))
+  (lower_left, upper_right) = (spot_at(low - 3), spot_at(high + 3))
   for y in upper_right.y..=min(lower_left.y, sprite.ground_row) {
     for x in lower_left.x..=upper_right.x {
-      if @wish(eye, Spot { x, y }).distance < 0 { area += 1 }
+      if @wish(Spot { x, y }).distance < 0 { area += 1 }
     }
   }
 
@@ -240,9 +235,8 @@ pub fn Figure.area(self) -> Int {
 }
 
 pub fn Figure.draw(self, chalk: Int) -> Sprite {
-  require chalk > 0
+  require chalk >= sprite.eye_size
   claim result.grains.size == chalk
 
-  eye = spot_at(@fold.map(fold => fold.apply(@eye)) else @eye)
-  sprite.draw(eye, chalk, spot => @wish(eye, spot))
+  sprite.draw(@drawn_eye(), chalk, spot => @wish(spot))
 }

@@ -51,7 +51,7 @@ fn check_sheet(design: Design) {
       expect frame.size + footprints == start
       expect is_one_piece(frame)
       expect frame.count((_, color) => color == hex(0x08080c)) == 4
-      expect frame.count((_, color) => color == hex(0xffffff)) >= 20
+      expect frame.count((_, color) => color == hex(0xffffff)) >= 22
       expect frame.keys().map(spot => spot.1).max() == 91
     }
 

@@ -25,8 +25,59 @@ pub data Grain { spot: Spot, mark: Mark }
 // the shape.
 pub data Wish { distance: F32, mark: Mark }
 
-pub type Sprite { pub readonly grains: List<Grain> }
-  // It has an eye.
+// The eye is the same few pixels at every size. `spot` is the top left of its pupil.
+pub data Eye { spot: Spot, is_looking_up: Bool = false }
+
+// What an eye has at this offset from its spot: a pupil of 2 by 2, in a white that's 5 by 6 without
+// its corners. To look up, the white drops by a pixel.
+spec fn in_eye(eye: Eye, right: Int, down: Int) -> Stick? {
+  if 0 <= right <= 1 and 0 <= down <= 1 { return :pupil }
+
+  row = down + if eye.is_looking_up { 1 } else { 2 }
+  is_corner = right.abs() == 2 and (row == 0 or row == 5)
+  if right.abs() <= 2 and 0 <= row <= 5 and not is_corner { :white } else { none }
+}
+
+spec fn has_whole_eye(grains: [Grain], eye: Eye) -> Bool {
+  every right in -2..=2 {
+    every down in -2..=4 {
+      if in_eye(eye, right, down) is some(stick) {
+        any grain in grains {
+          grain.spot.x == eye.spot.x + right
+            and grain.spot.y == eye.spot.y + down
+            and grain.mark == Mark { stick, pressure: :hard }
+        }
+      }
+    }
+  }
+}
+
+// Offsets from an eye's spot, in an order in which each shares a side with an earlier one.
+const level_eye = eye_in_rows([0, 1, -1, 2], [-2, 3])
+const raised_eye = eye_in_rows([0, 1, 2, 3], [-1, 4])
+
+fn eye_in_rows(wide: [Int], narrow: [Int]) -> List<Grain> {
+  spots = wide.flat_map(y => [0, 1, -1, 2, -2].map(x => Spot { x, y }))
+    + narrow.flat_map(y => [0, 1, -1].map(x => Spot { x, y }))
+  spots.map(spot => {
+    stick: Stick = if 0 <= spot.x <= 1 and 0 <= spot.y <= 1 { :pupil } else { :white }
+    Grain { spot, mark: Mark { stick, pressure: :hard } }
+  })
+}
+
+pub const eye_size = 26
+
+pub fn Eye.grains(self) -> List<Grain> {
+  offsets = if @is_looking_up { raised_eye } else { level_eye }
+  offsets.map(grain => Grain {
+    ..grain,
+    spot: Spot { x: @spot.x + grain.spot.x, y: @spot.y + grain.spot.y },
+  })
+}
+
+pub type Sprite { pub readonly eye: Eye, pub readonly grains: List<Grain> }
+  // It has its whole eye, and begins at the pupil.
+  claim has_whole_eye(@grains, @eye)
   claim @grains.size > 0 and @grains[0].mark.stick == :pupil
   // It's in one piece: each grain shares a side with an earlier one, and so on back to the eye.
   claim every i in 1..@grains.size {
@@ -63,42 +114,56 @@ data Candidate { parent: Size, side: Side, wish: Wish }
 
 fn is_nearer(a: Candidate, b: Candidate) -> Bool { a.wish.distance < b.wish.distance }
 
-// Draws the best likeness of a shape that exactly `chalk` pixels can make.
-pub fn draw(eye: Spot, chalk: Int, shape: fn(Spot) -> Wish) -> Sprite {
-  require is_drawable(eye), chalk > 0
+// Draws the whole eye, and around it the best likeness of a shape that the rest of the chalk can
+// make.
+pub fn draw(eye: Eye, chalk: Int, shape: fn(Spot) -> Wish) -> Sprite {
+  require eye.grains().all(grain => is_drawable(grain.spot)), chalk >= eye_size
   claim result.grains.size == chalk
 
-  var grains: List<Grain> = [Grain { spot: eye, mark: Mark { stick: :pupil, pressure: :hard } }]
-  var is_drawn = List.filled(cell_width * cell_height, false), candidates = Heap<Candidate>()
-  is_drawn[eye.index()] = true
-  offer_neighbours(edit candidates, 0, eye, is_drawn, shape)
+  var grains = eye.grains()
+  var is_reached = List.filled(cell_width * cell_height, false), candidates = Heap<Candidate>()
+
+  // The search starts at the pupil and crosses the eye, though that's drawn already. Its order
+  // settles ties, so starting anywhere else would move a few pixels in some seeds' pictures.
+  is_reached[eye.spot.index()] = true
+  offer_neighbours(edit candidates, grains, 0, is_reached, shape)
   while grains.size < chalk {
-    invariant every grain in grains { is_drawable(grain.spot) and is_drawn[grain.spot.index()] }
+    invariant eye.grains().is_prefix_of(grains)
+    invariant every at, grain in grains {
+      is_drawable(grain.spot) and (at < eye_size or is_reached[grain.spot.index()])
+    }
 
     next = candidates.pop(is_nearer) else panic("an animal has more chalk than its cell can hold")
     spot = grains[next.parent].spot.beside(next.side)
-    if not is_drawable(spot) or is_drawn[spot.index()] { continue }
+    if not is_drawable(spot) or is_reached[spot.index()] { continue }
 
-    is_drawn[spot.index()] = true
-    offer_neighbours(edit candidates, grains.size, spot, is_drawn, shape)
-    grains.push(Grain { spot, mark: next.wish.mark })
+    is_reached[spot.index()] = true
+    at = find_in_eye(grains, spot) else grains.size
+    if at == grains.size { grains.push(Grain { spot, mark: next.wish.mark }) }
+    offer_neighbours(edit candidates, grains, at, is_reached, shape)
   }
 
-  Sprite { grains }
+  Sprite { eye, grains }
+}
+
+fn find_in_eye(grains: [Grain], spot: Spot) -> Size? {
+  grains[..eye_size].find_where(grain => grain.spot == spot)
 }
 
 fn offer_neighbours(
   edit candidates: Heap<Candidate>,
+  grains: [Grain],
   parent: Size,
-  spot: Spot,
-  is_drawn: [Bool],
+  is_reached: [Bool],
   shape: fn(Spot) -> Wish,
 ) {
   for side in Side.all {
-    neighbour = spot.beside(side)
-    if not is_drawn[neighbour.index()] {
-      candidates.push(Candidate { parent, side, wish: shape(neighbour) }, is_nearer)
-    }
+    neighbour = grains[parent].spot.beside(side)
+    if is_reached[neighbour.index()] { continue }
+
+    var wish = shape(neighbour)
+    if find_in_eye(grains, neighbour) is not none { wish.distance = -F32.infinity() }
+    candidates.push(Candidate { parent, side, wish }, is_nearer)
   }
 }
 
