@@ -54,6 +54,8 @@ const peeling_frames = 5
 const gazes: [F32] = [0, 0.35, 0.75, 1, 0.9, 0.4, 0]
 
 pub fn Animal.new(design: Design) -> Animal {
+  claim identical(result.design, design)
+
   Design { fate, hand, .. } = design
   scale = hand.scale_for(fate.whole)
   standing = hand.figure(fate.whole, scale, Pose {})

@@ -9,12 +9,38 @@ import ./species { Species }
 pub const smallest = 5
 pub const largest = 7
 
-// No two animals share a species or a coat, so their tracks can be told apart.
+// No two animals share a species, which names their sheets, or a coat, which tells their tracks
+// apart.
+spec fn are_all_different(herd: [Design]) -> Bool {
+  every i in 0..herd.size {
+    every j in 0..i {
+      herd[i].species != herd[j].species and herd[i].palette.coat != herd[j].palette.coat
+    }
+  }
+}
+
 pub fn designs(seed: Int) -> List<Design> {
+  claim 5 <= result.size <= 7
+  claim are_all_different(result)
+
   var rng = random.new(seed), herd = List<Design>()
   size = rng.between(smallest, largest)
   coats = rng.sample(Chalk.all, size)
-  for at, species in rng.sample(Species.all, size) {
+  kinds = rng.sample(Species.all, size)
+  prove every i in 0..size {
+    every j in 0..i { coats[i] != coats[j] }
+  }
+
+  prove every i in 0..size {
+    every j in 0..i { kinds[i] != kinds[j] }
+  }
+
+  for at, species in kinds {
+    invariant herd.size == at
+    invariant every i in 0..at {
+      herd[i].species == kinds[i] and herd[i].palette.coat == coats[i]
+    }
+
     fates = species.fates()
     fate = fates[rng.below(fates.size)]
 
@@ -27,4 +53,9 @@ pub fn designs(seed: Int) -> List<Design> {
   herd
 }
 
-pub fn invent(seed: Int) -> List<Animal> { parallel.map(designs(seed), design => Animal(design)) }
+pub fn invent(seed: Int) -> List<Animal> uses nothing {
+  claim 5 <= result.size <= 7
+  claim are_all_different(result.map(animal => animal.design))
+
+  parallel.map(designs(seed), design => Animal(design))
+}

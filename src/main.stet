@@ -4,6 +4,7 @@ import io
 import ./animal { Animal }
 import ./herd
 import ./model
+import ./picture { Picture }
 import ./sheet
 
 // Invents a herd of chalk animals, and saves a sheet for each and a picture of their migration.
@@ -17,18 +18,38 @@ Options is cli.Cli {
   seed as "SEED", out as "-o --out FOLDER", width as "-w --width PIXELS"
 }
 
-// Prints a line for each picture once it's saved.
+fn sheet_name(animal: Animal) -> Text { "{animal.design.species.name}.ppm" }
+
 fn save_pictures(seed: Int, folder: Path, width: model.Width) {
+  // Every animal's own sheet is saved under its own name, and listed with its own line.
+  claim if succeeds {
+    every animal in herd.invent(seed) {
+      any save(_, name, picture, line) returned _ {
+        name == sheet_name(animal)
+          and picture == sheet.draw(animal)
+          and line == arrival_line(animal)
+      }
+    }
+  }
+
   io.make_folders(folder)
   animals = herd.invent(seed)
   for animal in animals {
-    name = "{animal.design.species.name}.ppm"
-    io.save("{folder}/{name}", sheet.draw(animal).ppm())
-    Console.print("{name.pad_end(17)}{arrival_line(animal)}")
+    save(folder, sheet_name(animal), sheet.draw(animal), arrival_line(animal))
   }
 
-  io.save("{folder}/migration.ppm", model.draw(seed, animals, width).ppm())
-  Console.print("{"migration.ppm".pad_end(17)}The whole migration, as an architect's model")
+  migration = model.draw(seed, animals, width)
+  save(folder, "migration.ppm", migration, "The whole migration, as an architect's model")
+}
+
+// Prints the picture's line once it's saved.
+fn save(folder: Path, name: Str, picture: Picture, line: Str) {
+  claim before io.save(_, file, _) { file == picture.ppm() }
+  claim before Console.print(_) { io.save returned _ }
+  claim if succeeds { io.save returned _ }
+
+  io.save("{folder}/{name}", picture.ppm())
+  Console.print("{name.pad_end(17)}{line}")
 }
 
 fn arrival_line(animal: Animal) -> Text {

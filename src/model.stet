@@ -97,7 +97,7 @@ fn notes_for(herd: [Animal], routes: [Route]) -> List<Note> {
   ]
 }
 
-pub fn draw(seed: Int, herd: [Animal], width: Width) -> Picture {
+pub fn draw(seed: Int, herd: [Animal], width: Width) -> Picture uses nothing {
   routes = routes_for(seed, herd)
   var floor = Paving()
   for at, animal in herd { floor.add_journey(animal, routes[at]) }

@@ -28,7 +28,7 @@ spec fn chalk_in_footprints(sheet: Picture, row: Int) -> Int {
 }
 
 // The three parts are drawn separately, so none of them can stray into another's cells.
-pub fn draw(animal: Animal) -> Picture {
+pub fn draw(animal: Animal) -> Picture uses nothing {
   claim result.width == 16 * 128 and result.height == animal.stages.size * 96
 
   // Count any frame, add the footprints beside it, and you get what the animal started with.
