@@ -34,8 +34,6 @@ pub fn draw_frame(frame: Sprite, palette: Palette) -> Picture {
 
   var cell = Picture(cell_width, cell_height, pavement)
   for at, grain in frame.grains {
-    invariant cell.width == cell_width and cell.height == cell_height
-    invariant chalk_on(cell) == at
     invariant every x in 0..cell_width {
       every y in 0..cell_height {
         cell.pixel(x, y) == pavement
@@ -103,19 +101,15 @@ pub fn draw_footprints(footprints: [Footprint], palette: Palette) -> Picture {
 
   var cells = Picture(2 * cell_width, cell_height, pavement)
   for at, footprint in footprints {
-    invariant cells.width == 2 * cell_width and cells.height == cell_height
-    invariant chalk_on(cells) == footprints[..at].sum(done => done.pixels.size)
-    invariant shows_footprints(cells, 0, 0, footprints[..at], palette)
+    // The squares that are still to be used are empty, so a footprint never covers another.
     invariant every x in 0..2 * cell_width {
       every y in 0..cell_height {
         if owner_of(x, y) >= at { cells.pixel(x, y) == pavement }
       }
     }
 
-    corner = square_for(at)
     color = palette.color(Mark { stick: footprint.stick, pressure: :firm })
-    prove every pixel in footprint.pixels { owner_of(corner.x + pixel.x, corner.y + pixel.y) == at }
-    stamp(edit cells, footprint, corner, color)
+    stamp(edit cells, footprint, square_for(at), color)
   }
 
   cells
@@ -141,17 +135,8 @@ fn stamp(edit cells: Picture, footprint: Footprint, corner: Spot, color: Color) 
   }
 
   for at, pixel in footprint.pixels {
-    invariant cells.width == 2 * cell_width and cells.height == cell_height
-    invariant chalk_on(cells) == chalk_on(old cells) + at
     invariant every i, each in footprint.pixels {
       cells.pixel(corner.x + each.x, corner.y + each.y) == if i < at { color } else { pavement }
-    }
-
-    invariant every x in 0..2 * cell_width {
-      every y in 0..cell_height {
-        (corner.x <= x < corner.x + footprint_side and corner.y <= y < corner.y + footprint_side)
-          or cells.pixel(x, y) == (old cells).pixel(x, y)
-      }
     }
 
     cells.set(corner.x + pixel.x, corner.y + pixel.y, color)

@@ -27,14 +27,6 @@ pub fn designs(seed: Int) -> List<Design> {
   size = rng.between(smallest, largest)
   coats = rng.sample(Chalk.all, size)
   kinds = rng.sample(Species.all, size)
-  prove every i in 0..size {
-    every j in 0..i { coats[i] != coats[j] }
-  }
-
-  prove every i in 0..size {
-    every j in 0..i { kinds[i] != kinds[j] }
-  }
-
   for at, species in kinds {
     invariant herd.size == at
     invariant every i in 0..at {

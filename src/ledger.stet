@@ -25,8 +25,6 @@ pub fn Footprint.of(feet: Feet, stick: Stick) -> Footprint {
   rows = sole(feet).words().list()
   var pixels = List<Spot>()
   for y in 0..footprint_side {
-    invariant every pixel in pixels { pixel.y < y }
-
     for x in 0..footprint_side {
       invariant every pixel in pixels { pixel.y < y or (pixel.y == y and pixel.x < x) }
 

@@ -72,54 +72,7 @@ pub fn draw(animal: Animal) -> Picture uses nothing {
     }
   })
 
-  prove every row in 0..animal.stages.size {
-    every column in 0..12 { has_copy(sheet, column * 128, row * 96, frames[row][column]) }
-  }
-
-  prove every row in 0..animal.stages.size { has_copy(sheet, 12 * 128, row * 96, footprints[row]) }
-  prove every row in 0..animal.stages.size {
-    every column in 0..12 {
-      chalk_in_frame(sheet, row, column) == chalk_on(frames[row][column])
-    }
-  } by {
-    frame_copy_counts(sheet, row, column, frames[row][column])
-  }
-
-  prove every row in 0..animal.stages.size {
-    chalk_in_footprints(sheet, row) == chalk_on(footprints[row])
-  } by {
-    footprints_copy_counts(sheet, row, footprints[row])
-  }
-
-  prove every row, stage in animal.stages {
-    every column in 0..12 { chalk_in_frame(sheet, row, column) == stage.ledger.left }
-  }
-
-  prove every row, stage in animal.stages {
-    chalk_in_footprints(sheet, row) == stage.ledger.start - stage.ledger.left
-  }
-
-  prove every row, stage in animal.stages {
-    every column, frame in stage.frames {
-      shows_frame(sheet, column * 128, row * 96, frame, palette)
-    }
-  } by {
-    copy_shows_frame(sheet, column * 128, row * 96, frames[row][column], frame, palette)
-  }
-
-  prove every row, stage in animal.stages {
-    shows_footprints(sheet, 12 * 128, row * 96, stage.ledger.footprints, palette)
-  } by {
-    copy_shows_footprints(
-      sheet,
-      12 * 128,
-      row * 96,
-      footprints[row],
-      stage.ledger.footprints,
-      palette,
-    )
-  }
-
+  proof copies_show_animal(sheet, animal, frames, footprints)
   sheet
 }
 

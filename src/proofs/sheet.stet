@@ -10,23 +10,11 @@ spec fn has_copy(sheet: Picture, left: Int, top: Int, cells: Picture) -> Bool {
 proof fn frame_copy_counts(sheet: Picture, row: Int, column: Int, cell: Picture) {
   require cell.width == 128 and cell.height == 96, has_copy(sheet, column * 128, row * 96, cell)
   claim chalk_in_frame(sheet, row, column) == chalk_on(cell)
-
-  prove every at in 0..128 * 96 {
-    sheet.pixel(column * 128 + at % 128, row * 96 + at / 128) == cell.pixels[at]
-  } by {
-    prove cell.pixel(at % 128, at / 128) == cell.pixels[at]
-  }
 }
 
 proof fn footprints_copy_counts(sheet: Picture, row: Int, cells: Picture) {
   require cells.width == 256 and cells.height == 96, has_copy(sheet, 12 * 128, row * 96, cells)
   claim chalk_in_footprints(sheet, row) == chalk_on(cells)
-
-  prove every at in 0..256 * 96 {
-    sheet.pixel(12 * 128 + at % 256, row * 96 + at / 256) == cells.pixels[at]
-  } by {
-    prove cells.pixel(at % 256, at / 256) == cells.pixels[at]
-  }
 }
 
 proof fn copy_shows_frame(
@@ -52,4 +40,70 @@ proof fn copy_shows_footprints(
 ) {
   require has_copy(sheet, left, top, cells), shows_footprints(cells, 0, 0, footprints, palette)
   claim shows_footprints(sheet, left, top, footprints, palette)
+}
+
+proof fn copies_show_animal(
+  sheet: Picture,
+  animal: Animal,
+  frames: [List<Picture>],
+  footprints: [Picture],
+) {
+  require frames.size == animal.stages.size and footprints.size == animal.stages.size
+  require every row, stage in animal.stages {
+    frames[row].size == 12 and every column, cell in frames[row] {
+      cell.width == 128
+        and cell.height == 96
+        and has_copy(sheet, column * 128, row * 96, cell)
+        and chalk_on(cell) == stage.ledger.left
+        and shows_frame(cell, 0, 0, stage.frames[column], animal.design.palette)
+    }
+  }
+
+  require every row, stage in animal.stages {
+    footprints[row].width == 256
+      and footprints[row].height == 96
+      and has_copy(sheet, 12 * 128, row * 96, footprints[row])
+      and chalk_on(footprints[row]) == stage.ledger.start - stage.ledger.left
+      and shows_footprints(footprints[row], 0, 0, stage.ledger.footprints, animal.design.palette)
+  }
+
+  claim every row, stage in animal.stages {
+    every column in 0..12 { chalk_in_frame(sheet, row, column) == stage.ledger.left }
+  } by {
+    frame_copy_counts(sheet, row, column, frames[row][column])
+  }
+
+  claim every row, stage in animal.stages {
+    chalk_in_footprints(sheet, row) == stage.ledger.start - stage.ledger.left
+  } by {
+    footprints_copy_counts(sheet, row, footprints[row])
+  }
+
+  claim every row, stage in animal.stages {
+    every column, frame in stage.frames {
+      shows_frame(sheet, column * 128, row * 96, frame, animal.design.palette)
+    }
+  } by {
+    copy_shows_frame(
+      sheet,
+      column * 128,
+      row * 96,
+      frames[row][column],
+      frame,
+      animal.design.palette,
+    )
+  }
+
+  claim every row, stage in animal.stages {
+    shows_footprints(sheet, 12 * 128, row * 96, stage.ledger.footprints, animal.design.palette)
+  } by {
+    copy_shows_footprints(
+      sheet,
+      12 * 128,
+      row * 96,
+      footprints[row],
+      stage.ledger.footprints,
+      animal.design.palette,
+    )
+  }
 }
