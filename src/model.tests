@@ -191,6 +191,11 @@ test "in the picture, every animal has its own track to a labelled place under t
     check_label(photo, animal, way.at(1), notes[at])
   }
 
+  // The scale figure is there too, in graphite, above its own label.
+  chest = camera_for(test_width).project(street.bystander + vec3(0, 0, 25))
+  expect color_under(photo, chest).green < 100
+  check_words(photo, "Figure", vec2(notes[animals.size].subject.x + 10, 1345), 17, 1.9)
+
   check_words(photo, "Relocation of pavement drawings", vec2(72, 1268), 31, 2.7)
   totals = if seed == 1 { "7 animals, 478 footprints." } else { "5 animals, 405 footprints." }
   check_words(photo, "{totals} All chalk accounted for.", vec2(72, 1335), 14.5, 1.5)

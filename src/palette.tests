@@ -13,3 +13,12 @@ test "no mark can be mistaken for the background, and only a pupil for a pupil" 
     }
   }
 }
+
+test "a mark has its own stick's colour, and fades toward the pavement's as the pressure eases" {
+  palette = Palette { coat: :mint, trim: :red }
+  (stick, full) =
+    each((Stick.coat, hex(0x6fe3cf)), (Stick.trim, hex(0xff7468)), (Stick.white, hex(0xffffff)))
+  shades = Pressure.all.map(pressure => palette.color(Mark { stick, pressure }))
+  expect shades.last() == full and shades[0].red > pavement.red
+  for at in 1..shades.size { expect shades[at - 1].red < shades[at].red }
+}
