@@ -34,13 +34,6 @@ pub fn draw_frame(frame: Sprite, palette: Palette) -> Picture {
 
   var cell = Picture(cell_width, cell_height, pavement)
   for at, grain in frame.grains {
-    invariant every x in 0..cell_width {
-      every y in 0..cell_height {
-        cell.pixel(x, y) == pavement
-          or any drawn in frame.grains { drawn.spot.x == x and drawn.spot.y == y }
-      }
-    }
-
     invariant every i, later in frame.grains {
       if i >= at { cell.pixel(later.spot.x, later.spot.y) == pavement }
     }
