@@ -35,14 +35,38 @@ runs from a pencil outline of the original drawing, past the animal as it set of
 arrival under the bench.
 
 ## What's proved, and what's tested
-Proved, of every animal that the program finishes making:
-- The pixels of each frame, plus those of the footprints so far, equal what the animal started with.
-- Every footprint costs chalk, and each stage has fewer pixels than the one before.
-- Every frame is in one piece, joined side to side, and has at least one pixel of pupil.
-- No frame touches the edge of its cell, or has two pixels in the same place.
+**Proved,** of the pixels of every sheet that the program finishes drawing, in any palette:
+- The pixels of any frame, plus those of the footprints beside it, equal those of the first frame.
+- Each frame has fewer pixels than the one above it, and every footprint costs chalk.
+- Every frame is in one piece, joined side to side, and doesn't touch the edge of its cell. All the
+  rest of its cell is background, and no chalk has the background's colour.
+- Every frame has its whole eye: 4 pixels of pupil in 22 of white chalk.
+- Each row has the footprints of the row above, in the same places, and at least one more. Every
+  footprint is whole, and none covers another.
 
-Only tested: that the frames and footprints are copied faithfully to the sheet, where the tests count
-the pixels again; that the whole eye is there; that the loops are smooth and keep a foot on the
-ground; that a seed repeats; and everything about the model, including that tracks end under the
-bench and labels don't collide. That an animal and its footprints fit their cells is tested, and is
-checked again as the program runs. Whether it's a duck is a matter of opinion.
+It's also proved that a herd has five to seven animals, of different species and coats, and that
+unless saving fails, each one's sheet is saved as a PPM of exactly those pixels.
+
+**Where the proofs stop.** They don't say what shape the chalk makes, which colour a stick has, or
+where a file is saved and what's printed about it. They say nothing about the captions, except that
+those stay out of the frames and footprints, and nothing about migration.ppm. Nor do they say that
+the program always finishes.
+
+**Checked as the program runs,** which stops if one is false: that an animal's chalk, its eye and its
+footprints fit their cells, that it can afford its next footprint, that a track stays on the
+pavement, and that the alphabet has every letter that's written. No seed is known to fail these.
+
+**Only tested:**
+- Loops are smooth, keep a foot on the ground and walk forward. Captions tell the right story, and
+  their numbers are those of the pixels beside them. This is read from the sheets of all sixteen
+  fates, and of generated seeds.
+- Lost trim leaves prints of its own colour, and prints have the shape of the feet.
+- The files have the right names, and the pixels that the listing says they have. One that can't be
+  saved is reported.
+- In the finished model, every animal has its own track that ends under the bench, and an arrival
+  with the right label. This is read from the pictures of two seeds. For generated seeds, the tests
+  look only at the plan: that routes end under the bench, and that labels don't collide.
+- A seed gives the same bytes twice. The compiler also checks that the code that invents and draws
+  can't read a clock, a file or an unseeded random number.
+
+Whether it's a duck is a matter of opinion.
