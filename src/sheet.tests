@@ -149,3 +149,19 @@ test "a lion's mane is left in prints of its own colour, and its shoulders in th
   expect added[1].count((_, color) => color == red) > 300
   expect added[2].count((_, color) => color == mint) > 300
 }
+
+test "a whisker, a tail and a plume are there all through a walking loop" {
+  // Each has its tip at (x, y) in the third row, give or take a nod or a wag.
+  (seed, species, x, y) = each(
+    (3, Species.lion, 102, 59),
+    (375, Species.elephant, 24, 74),
+    (132, Species.peacock, 91, 23),
+  )
+  design =
+    herd.designs(seed).first_where(design => design.species == species) else panic("it's there")
+  sheet = draw(Animal(design))
+  for column in 0..12 {
+    expect chalk_in(sheet, 2, column)
+      .any((spot, _) => (spot.0 - x).abs() <= 3 and (spot.1 - y).abs() <= 3)
+  }
+}
