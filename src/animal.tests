@@ -1,4 +1,5 @@
 import random
+import ./sprite { Spot }
 
 fn invented(species: Species, fate: Fate, seed: Int) -> Animal {
   var rng = random.new(seed)
@@ -38,4 +39,43 @@ test "a giraffe's track turns from hooves to webs" {
   footprints = invented(:giraffe, Species.giraffe.fates()[0], 1).arrival().ledger.footprints
   expect footprints.first()?.pixels == Footprint.of(:hooves, :coat).pixels
   expect footprints.last()?.pixels == Footprint.of(:webs, :coat).pixels
+}
+
+// What a frame is meant to be a picture of.
+fn figure_for(design: Design, row: Int, column: Int) -> Figure {
+  Design { fate, hand, .. } = design
+  anatomy = if row < 2 { fate.whole } else { fate.sacrifices[row - 2].after }
+  scale = hand.scale_for(fate.whole) * (1 - wear * F32(row))
+  if row > 0 {
+    return hand.figure(anatomy, scale, Pose { stride: F32(column) / 12 })
+  }
+
+  if column < 5 {
+    return hand.figure(anatomy, scale, Pose {}).peeled(F32(column) / 5)
+  }
+
+  hand.figure(anatomy, scale, Pose { gaze: full_gaze * gazes[column - 5] })
+}
+
+// With chalk to spare, a figure has all its parts. So a frame that has them too is only thinner.
+test "no frame of any animal leaves a part of it off" (seed: Int, species: Species) {
+  set_time_limit(120s)
+  fates = species.fates()
+  walker = invented(species, fates[seed.floor_mod(fates.size)], seed)
+  for row, stage in walker.stages {
+    for column, frame in stage.frames {
+      drawn = Set.of(frame.grains.map(grain => grain.spot))
+      generous = figure_for(walker.design, row, column).draw(frame.grains.size * 11 / 10)
+      parts = generous.grains.filter(grain => grain.mark.pressure != :dust)
+      expect parts.filter(grain => not is_near(drawn, grain.spot)) == []
+    }
+  }
+}
+
+// Whether there's chalk within two pixels of this spot.
+fn is_near(chalk: Set<Spot>, spot: Spot) -> Bool {
+  chalk.has(spot)
+    or List
+      .filled_by(25, i => Spot { x: spot.x + i % 5 - 2, y: spot.y + i / 5 - 2 })
+      .any(near => chalk.has(near))
 }

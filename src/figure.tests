@@ -47,3 +47,26 @@ test "a fold can be undone, on both sides of its crease" {
   point = vec2(7, each(F32(0), 12, 30, 55))
   expect (fold.undo(fold.apply(point)) - point).length() < 0.001
 }
+
+type Degrees = Int where 0 <= it < 360
+type Wobble = Int where 0 <= it <= 500
+
+test "a thin line is drawn to its tip, at any angle and by any hand, though chalk is short" (
+  angle: Degrees,
+  wobble: Wobble,
+) {
+  middle = vec2(0, 45)
+  tips = List.filled_by(6, i => middle + shading.direction(F32(angle + i * 60).to_radians()) * 36)
+  shapes = [disc(middle, 20)] + tips.flat_map(tip => line([middle, tip], 0, 0))
+  spiky = Figure {
+    layers: [Layer { stick: :coat, style: :solid, shapes }],
+    eye: middle,
+    wobble: F32(wobble),
+  }.placed(1, vec2(0, 0))
+
+  // The hand may stray by up to a pixel and a half each way.
+  drawn = spiky.draw(spiky.area() * 19 / 20)
+  for tip in tips {
+    expect drawn.grains.any(grain => (center_of(grain.spot) - tip).length() < 3)
+  }
+}
