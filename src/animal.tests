@@ -57,9 +57,16 @@ fn figure_for(design: Design, row: Int, column: Int) -> Figure {
   hand.figure(anatomy, scale, Pose { gaze: full_gaze * gazes[column - 5] })
 }
 
+// Whether there's chalk within two pixels of this spot.
+fn is_near(chalk: Set<Spot>, spot: Spot) -> Bool {
+  chalk.has(spot)
+    or List
+      .filled_by(25, i => Spot { x: spot.x + i % 5 - 2, y: spot.y + i / 5 - 2 })
+      .any(near => chalk.has(near))
+}
+
 // With chalk to spare, a figure has all its parts. So a frame that has them too is only thinner.
-test "no frame of any animal leaves a part of it off" (seed: Int, species: Species) {
-  set_time_limit(120s)
+fn check_has_every_part(seed: Int, species: Species) {
   fates = species.fates()
   walker = invented(species, fates[seed.floor_mod(fates.size)], seed)
   for row, stage in walker.stages {
@@ -72,10 +79,9 @@ test "no frame of any animal leaves a part of it off" (seed: Int, species: Speci
   }
 }
 
-// Whether there's chalk within two pixels of this spot.
-fn is_near(chalk: Set<Spot>, spot: Spot) -> Bool {
-  chalk.has(spot)
-    or List
-      .filled_by(25, i => Spot { x: spot.x + i % 5 - 2, y: spot.y + i / 5 - 2 })
-      .any(near => chalk.has(near))
+test "no frame of a lion leaves a part of it off" { check_has_every_part(9, :lion) }
+
+test "and nor does a frame of any animal" (seed: Int, species: Species) {
+  set_time_limit(120s)
+  check_has_every_part(seed, species)
 }

@@ -22,13 +22,26 @@ pub fn line(points: [Vec2], from_radius: F32, to_radius: F32) -> List<Shape> {
   })
 }
 
-// Roughly how far `point` is outside the shape. It's negative inside.
-fn Shape.distance(self, point: Vec2) -> F32 {
+// Any thinner, and a stroke would fall between the pixels.
+const thinnest: F32 = 0.95
+
+// Where a pixel falls among a figure's shapes. All of it is within `radius` of `center`.
+data Patch { center: Vec2, radius: F32 }
+
+// Roughly how far a pixel is outside the shape. It's negative inside.
+fn Shape.distance(self, patch: Patch) -> F32 {
+  point = patch.center
   match self {
     :stroke(from, to, from_radius, to_radius) => {
       along = to - from
       share = shading.saturate((point - from).dot(along) / max(along.length_squared(), 0.0001))
-      (point - from - along * share).length() - shading.mix(from_radius, to_radius, share)
+      from_spine = (point - from - along * share).length()
+      distance = from_spine - shading.mix(from_radius, to_radius, share)
+
+      // A frame that's short of chalk goes without its shallowest pixels, and one gap in a whisker
+      // would lose all the rest of it. The pixels that a stroke's spine crosses are joined side to
+      // side, so they count as deep.
+      if from_spine < max(patch.radius, thinnest) { min(distance, -thinnest) } else { distance }
     }
     :oval(center, radii) => {
       unit = (point - center) / radii
@@ -53,9 +66,6 @@ fn Shape.bounds(self) -> (Vec2, Vec2) {
   }
 }
 
-// Any thinner, and a stroke would fall between the pixels.
-const thinnest: F32 = 0.95
-
 fn Shape.placed(self, scale: F32, shift: Vec2) -> Shape {
   match self {
     :stroke(from, to, from_radius, to_radius) => :stroke(
@@ -79,9 +89,9 @@ pub type Style =
 // The shapes of a layer merge, and share one outline.
 pub data Layer { stick: Stick, style: Style, shapes: List<Shape> }
 
-fn Layer.distance(self, point: Vec2) -> F32 {
+fn Layer.distance(self, patch: Patch) -> F32 {
   var nearest = F32.infinity()
-  for shape in @shapes { nearest = min(nearest, shape.distance(point)) }
+  for shape in @shapes { nearest = min(nearest, shape.distance(patch)) }
   nearest
 }
 
@@ -176,12 +186,31 @@ fn Figure.stray(self, point: Vec2) -> Vec2 {
   vec2(shading.noise(at) - 0.5, rise) * 3
 }
 
-fn Figure.wish_at(self, point: Vec2) -> Wish {
-  on_shapes = point + @stray(point)
+// Where a point that's seen in the cell falls among the shapes.
+fn Figure.on_shapes(self, seen: Vec2) -> Vec2 {
+  point = @fold.map(fold => fold.undo(seen)) else seen
+  point + @stray(point)
+}
+
+const pixel_corners = [vec2(-0.5, -0.5), vec2(0.5, -0.5), vec2(-0.5, 0.5), vec2(0.5, 0.5)]
+
+// A wobble or a fold stretches some pixels, so the radius is measured.
+fn Figure.patch_of(self, spot: Spot) -> Patch {
+  center = @on_shapes(center_of(spot))
+  var radius: F32 = 0
+  for corner in pixel_corners {
+    radius = max(radius, (@on_shapes(center_of(spot) + corner) - center).length())
+  }
+
+  Patch { center, radius }
+}
+
+// `point` is the pixel's place on the upright figure.
+fn Figure.wish_at(self, point: Vec2, patch: Patch) -> Wish {
   fill = scribble(point - vec2(0, @bob))
   var distance = F32.infinity(), mark = Mark { stick: :coat, pressure: :hard }
   for layer in @layers {
-    own = layer.distance(on_shapes)
+    own = layer.distance(patch)
     is_on_top = own < 0 or (own < distance and not layer.style is :marking | :crease)
     if not is_on_top { continue }
 
@@ -200,9 +229,10 @@ fn Figure.wish_at(self, point: Vec2) -> Wish {
 }
 
 fn Figure.wish(self, spot: Spot) -> Wish {
-  fold = @fold else return @wish_at(center_of(spot))
+  patch = @patch_of(spot)
+  fold = @fold else return @wish_at(center_of(spot), patch)
   point = fold.undo(center_of(spot))
-  var wish = @wish_at(point)
+  var wish = @wish_at(point, patch)
   if point.y < fold.height { wish.mark.pressure = lying_flat(wish.mark.pressure) }
 
   // A squashed figure has chalk to spare, which lies around it as dust.
