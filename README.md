@@ -44,13 +44,13 @@ arrival under the bench.
 - Each row has the footprints of the row above, in the same places, and at least one more. Every
   footprint is whole, and none covers another.
 
-It's also proved that a herd has five to seven animals, of different species and coats, and that
-unless saving fails, each one's sheet is saved as a PPM of exactly those pixels.
+It's also proved that a herd has five to seven animals, of different species and coats, and that a
+run which succeeds has saved each one's sheet as a PPM of exactly those pixels.
 
-**Where the proofs stop.** They don't say what shape the chalk makes, which colour a stick has, or
-where a file is saved and what's printed about it. They say nothing about the captions, except that
-those stay out of the frames and footprints, and nothing about migration.ppm. Nor do they say that
-the program always finishes.
+**Where the proofs stop.** They don't say what shape the chalk makes, which colour a stick has, that
+a sheet has six rows, or where a file is saved and what's printed about it. They say nothing about
+the captions, except that those stay out of the frames and footprints, and nothing about
+migration.ppm. Nor do they say that the program always finishes.
 
 **Checked as the program runs,** which stops if one is false: that an animal's chalk, its eye and its
 footprints fit their cells, that it can afford its next footprint, that a track stays on the
@@ -60,6 +60,7 @@ pavement, and that the alphabet has every letter that's written. No seed is know
 - Loops are smooth, keep a foot on the ground and walk forward. Captions tell the right story, and
   their numbers are those of the pixels beside them. This is read from the sheets of all sixteen
   fates, and of generated seeds.
+- No frame leaves off a thin part, such as a whisker or a tail. This is tried on generated animals.
 - Lost trim leaves prints of its own colour, and prints have the shape of the feet.
 - The files have the right names, and the pixels that the listing says they have. One that can't be
   saved is reported.
