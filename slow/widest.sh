@@ -1,5 +1,7 @@
 #!/bin/sh
 # Draws a herd of seven, the largest, at the greatest width that's allowed.
+# It takes about a minute, so the gate doesn't run it. Run it in an empty folder, with $PROGRAM set
+# to the built program.
 set -eu
 
 "$PROGRAM" 1 --width 6000 > listing
