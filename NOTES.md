@@ -1,30 +1,42 @@
 # Notes
 
 ## Open questions
-- The brief says that each row of a sheet shows a smaller creature, and also that the animal first
-  peels itself upright and considers the sky. Here both of those share the top row, at full size,
-  and the first walking row has already paid for setting off.
-- Chalk is counted in pixels, whatever their colour. An animal that makes do may move its chalk
-  about and recolour it, so a worn stage isn't a strict cut-out of the stage before.
-- May footprints overlap in the model? They never do on a sheet. In the model, two tracks can brush
-  past each other, as in seed 1254, and about one seed in eight has a pair that come close. A
-  peacock's prints can also run together on a short route, as in seed 3015. Keeping them all apart
-  would mean straighter or longer routes.
-- Should a run clear out an earlier herd's sheets? It doesn't, so a game that loads all of an `--out`
-  folder may get animals from two seeds. Clearing them would mean removing files that may be wanted.
+None.
 
 ## Rules that must always hold
+These hold for a chosen herd as well as for a seed's usual one.
+
 1. An animal's chalk plus its footprints equals what it started with, in every frame.
 2. Every footprint costs chalk, and each row of a sheet shows a smaller creature than the row above.
 3. Every frame is in one piece.
 4. Every frame keeps its eye.
 5. Every stage has a walking loop that repeats without a jump, inside its own cell, on a plain
    background. No part of the animal, however thin, is missing from any frame.
-6. Every animal's track ends under the bench, and its arrival has a label.
-7. The same seed always gives the same pictures.
+6. Every animal's track ends under the bench, and its arrival has a label that's whole and clear of
+   the others.
+7. The same seed and list always give the same pictures. Listing just the species of a seed's usual
+   herd, in their usual order, gives the same pictures as no list.
+8. An animal doesn't depend on its company. The same seed, species, ending and coat give the same
+   sheet, byte for byte, in any herd and at any place in the list.
+9. A chosen herd is exactly what was asked for.
+10. No two animals in a herd share a species or a coat.
+11. In the model of a herd of one to four, no stage hides another's eye.
 
 ## Other rules
-- No two animals in a herd share a species or a coat colour.
+- A sheet's top row is the full-size opening, and the first walking row has already paid for setting
+  off.
+- Chalk is counted in pixels, whatever their colour, so a worn stage may move and recolour its chalk.
+- Footprints may touch in the model, though never on a sheet.
+- Every seed has one animal of each species. It's the one in the seed's usual herd if that has the
+  species, and otherwise the seed and species alone decide it.
+- Naming an ending keeps an animal's proportions and colours. A new coat changes only its colours.
+- Named coats are given out first. Then, in the list's order, each other animal keeps its own if
+  that's free. Then each that's left takes the first free one after its own, going round from violet
+  to pink. The trim moves as many places round as the coat.
+- The model of a herd of one to four has all five walking stages on each track. They're evenly
+  spaced, so a stage needn't stand at the footprint where the animal wore down to it.
+- A wrong list is refused before anything is printed or saved, even beside `--choices`. Only its
+  first mistake is reported. If `--animals` is given twice, the last counts, as with other options.
 - A footprint has the shape of the feet that the animal is wearing down to, so a giraffe's track
   turns from hooves to webs. Trim that's given up, such as a mane, leaves prints of its own colour.
 - A drawing that's lying flat looks smaller, and the rest of its chalk lies around it as faint dust.
