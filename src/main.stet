@@ -1,7 +1,9 @@
 // chalk-animals SEED [--out FOLDER] [--width PIXELS]
+// chalk-animals --choices
 import cli
 import io
 import ./animal { Animal }
+import ./choice
 import ./herd
 import ./model
 import ./picture { Picture }
@@ -9,9 +11,10 @@ import ./sheet
 
 // Invents a herd of chalk animals, and saves a sheet for each and a picture of their migration.
 data Options {
-  seed: Int,                               // any whole number; the same one gives the same herd
-  out: cli.File?,                          // save the pictures here (default: herd/SEED)
+  seed: Int?,  // any whole number; the same one gives the same herd
+  out: cli.File?,  // save the pictures here (default: herd/SEED)
   width: model.Width = model.usual_width,  // draw the migration this wide
+  choices: Bool,  // just list the species, endings and coats, which needs no SEED
 }
 
 Options is cli.Cli {
@@ -60,12 +63,17 @@ fn arrival_line(animal: Animal) -> Text {
 
 fn main() -> u8 {
   options = cli.read<Options>("chalk-animals") catch e { return cli.report(e) }
+  if options.choices {
+    Console.print(choice.menu())
+    return 0
+  }
+
+  seed = options.seed
+    else return cli.report(cli.invalid("chalk-animals", "too few arguments for SEED: expected 1"))
 
   // Each seed has a folder of its own, so that two herds don't get mixed up.
-  folder: Path = options.out?.path() else "herd/{options.seed}"
-  save_pictures(options.seed, folder, options.width) catch e {
-    return io.report(1, "chalk-animals: {e}")
-  }
+  folder: Path = options.out?.path() else "herd/{seed}"
+  save_pictures(seed, folder, options.width) catch e { return io.report(1, "chalk-animals: {e}") }
 
   0
 }

@@ -1,5 +1,5 @@
 // These tests run the real main on a simulated machine.
-import server/scenarios { CommandResult, read_file_bytes, run_command }
+import server/scenarios { CommandResult, main_host, read_file_bytes, run_command }
 import ./reader { chalk_in, from_ppm }
 
 fn with_tool(scene: fn()) {
@@ -98,5 +98,33 @@ test "a width that's out of range is refused" with scenarios {
   with_tool(() => {
     result = run_command("1 --width {each(59, 6001, -5)}")
     expect result.exit_code == 2 and result.stderr.contains("--width")
+  })
+}
+
+fn files_and_folders() -> List<Text> {
+  var names = List<Text>()
+  main_host().edit_disk(disk => { names = disk.files.keys() + disk.folders.keys() })
+  names
+}
+
+test "--choices lists the species, endings and coats, with or without a seed" with scenarios {
+  with_tool(() => {
+    menu = """
+      elephant: pig
+      giraffe: duck, goat
+      horse: dachshund, goose
+      lion: cat, mouse
+      crocodile: hedgehog, newt
+      stegosaurus: tortoise
+      camel: sheep
+      stag: rabbit
+      peacock: chick, hen
+      unicorn: donkey, rhinoceros
+      coats: pink, red, orange, yellow, green, mint, blue, violet
+      """
+
+    before = files_and_folders()
+    expect run_command(each("--choices", "2 --choices")) == CommandResult { stdout: "{menu}\n" }
+    expect files_and_folders() == before
   })
 }

@@ -21,6 +21,7 @@ pub data Sacrifice { what: Text, after: Anatomy }
 pub data Fate {
   whole: Anatomy,
   sacrifices: List<Sacrifice> = [],
+  ending: Text = "",  // what it passes for, in one word
   passes_for: Text = "",
   status: Text = "",  // what the architect would call the change
 }
@@ -30,8 +31,8 @@ fn Fate.gives_up(self, what: Str, change: fn(Anatomy) -> Anatomy) -> Fate {
   Fate { ..self, sacrifices: @sacrifices + [Sacrifice { what, after }] }
 }
 
-fn Fate.continues_as(self, passes_for: Str, status: Str) -> Fate {
-  Fate { ..self, passes_for, status }
+fn Fate.continues_as(self, ending: Str, passes_for: Str, status: Str) -> Fate {
+  Fate { ..self, ending, passes_for, status }
 }
 
 pub fn Species.fates(self) -> List<Fate> {
@@ -48,6 +49,9 @@ pub fn Species.fates(self) -> List<Fate> {
     :unicorn => unicorn()
   }
 }
+
+// In alphabetical order. The fates can't be put in that order, since a seed picks one by position.
+pub fn Species.endings(self) -> List<Text> { @fates().map(fate => fate.ending).sorted() }
 
 fn elephant() -> List<Fate> {
   whole = Anatomy {
@@ -76,7 +80,7 @@ fn elephant() -> List<Fate> {
       tail: :curl,
     })
 
-  [pig.continues_as("a serviceable pig", "abridged")]
+  [pig.continues_as("pig", "a serviceable pig", "abridged")]
 }
 
 fn giraffe() -> List<Fate> {
@@ -128,7 +132,10 @@ fn giraffe() -> List<Fate> {
       ears: :floppy,
     })
 
-  [duck.continues_as("a sort of duck", "lowered"), goat.continues_as("a plausible goat", "amended")]
+  [
+    duck.continues_as("duck", "a sort of duck", "lowered"),
+    goat.continues_as("goat", "a plausible goat", "amended"),
+  ]
 }
 
 fn horse() -> List<Fate> {
@@ -189,8 +196,8 @@ fn horse() -> List<Fate> {
     })
 
   [
-    dachshund.continues_as("a dachshund, broadly", "revised"),
-    goose.continues_as("a working goose", "reconsidered"),
+    dachshund.continues_as("dachshund", "a dachshund, broadly", "revised"),
+    goose.continues_as("goose", "a working goose", "reconsidered"),
   ]
 }
 
@@ -250,8 +257,8 @@ fn lion() -> List<Fate> {
     })
 
   [
-    cat.continues_as("somebody's cat", "domestic scale"),
-    mouse.continues_as("a confident mouse", "not to scale"),
+    cat.continues_as("cat", "somebody's cat", "domestic scale"),
+    mouse.continues_as("mouse", "a confident mouse", "not to scale"),
   ]
 }
 
@@ -299,8 +306,8 @@ fn crocodile() -> List<Fate> {
     })
 
   [
-    newt.continues_as("a newt, technically", "simplified"),
-    hedgehog.continues_as("a passable hedgehog", "made safe"),
+    newt.continues_as("newt", "a newt, technically", "simplified"),
+    hedgehog.continues_as("hedgehog", "a passable hedgehog", "made safe"),
   ]
 }
 
@@ -337,7 +344,7 @@ fn stegosaurus() -> List<Fate> {
       face: :smile,
     })
 
-  [tortoise.continues_as("a competent tortoise", "modernised")]
+  [tortoise.continues_as("tortoise", "a competent tortoise", "modernised")]
 }
 
 fn camel() -> List<Fate> {
@@ -373,7 +380,7 @@ fn camel() -> List<Fate> {
       ears: :floppy,
     })
 
-  [sheep.continues_as("a sheep, near enough", "levelled")]
+  [sheep.continues_as("sheep", "a sheep, near enough", "levelled")]
 }
 
 fn stag() -> List<Fate> {
@@ -404,7 +411,7 @@ fn stag() -> List<Fate> {
       face: :whiskers,
     })
 
-  [rabbit.continues_as("an adequate rabbit", "reduced")]
+  [rabbit.continues_as("rabbit", "an adequate rabbit", "reduced")]
 }
 
 fn peacock() -> List<Fate> {
@@ -445,8 +452,8 @@ fn peacock() -> List<Fate> {
   })
 
   [
-    hen.continues_as("an ordinary hen", "value-engineered"),
-    chick.continues_as("a chick, again", "first phase"),
+    hen.continues_as("hen", "an ordinary hen", "value-engineered"),
+    chick.continues_as("chick", "a chick, again", "first phase"),
   ]
 }
 
@@ -495,7 +502,7 @@ fn unicorn() -> List<Fate> {
     })
 
   [
-    rhinoceros.continues_as("a small rhinoceros", "as built"),
-    donkey.continues_as("a reliable donkey", "to budget"),
+    rhinoceros.continues_as("rhinoceros", "a small rhinoceros", "as built"),
+    donkey.continues_as("donkey", "a reliable donkey", "to budget"),
   ]
 }

@@ -26,3 +26,9 @@ test "the elephant gives up its ears, then its trunk, and continues as a service
     expect fate.passes_for == "a serviceable pig"
   }
 }
+
+test "an ending is a word of what the animal passes for" {
+  for fate in each(Species.all).fates() {
+    expect fate.passes_for.replace(",", "").words().has(fate.ending)
+  }
+}
