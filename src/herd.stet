@@ -1,6 +1,6 @@
 // Invents a herd from a seed.
 import parallel
-import random
+import random { Rng }
 import ./animal { Animal, Design }
 import ./hand { Hand }
 import ./palette { Chalk, Palette }
@@ -33,16 +33,36 @@ pub fn designs(seed: Int) -> List<Design> {
       herd[i].species == kinds[i] and herd[i].palette.coat == coats[i]
     }
 
-    fates = species.fates()
-    fate = fates[rng.below(fates.size)]
-
-    // Neighbours on the colour wheel are too alike to make a trim.
-    trim = Chalk.all[(Int(coats[at]) + rng.between(2, Chalk.all.size - 2)) % Chalk.all.size]
-    palette = Palette { coat: coats[at], trim }
-    herd.push(Design { species, fate, hand: Hand.invent(edit rng), palette })
+    herd.push(invent_design(species, coats[at], edit rng))
   }
 
   herd
+}
+
+fn invent_design(species: Species, coat: Chalk, edit rng: Rng) -> Design {
+  claim result.species == species and result.palette.coat == coat
+
+  fates = species.fates()
+  fate = fates[rng.below(fates.size)]
+
+  // Neighbours on the colour wheel are too alike to make a trim.
+  trim = coat.turned(rng.between(2, Chalk.all.size - 2))
+  Design { species, fate, hand: Hand.invent(edit rng), palette: Palette { coat, trim } }
+}
+
+// The seed's one animal of this species, which is that of its usual herd if the herd has one.
+fn design_of(seed: Int, species: Species) -> Design {
+  claim result.species == species
+  claim every usual in designs(seed) {
+    if usual.species == species { identical(result, usual) }
+  }
+
+  if designs(seed).first_where(usual => usual.species == species) is some(usual) { return usual }
+
+  // Stream 0 is the usual herd's, and stream 1 is the routes'.
+  var rng = random.stream(seed, 2 + Int(species))
+  coat = Chalk.all[rng.below(Chalk.all.size)]
+  invent_design(species, coat, edit rng)
 }
 
 pub fn invent(seed: Int) -> List<Animal> uses nothing {

@@ -16,6 +16,11 @@ pub table Chalk | color: Color  | ink: Rgb {
   violet        | hex(0xc3a0ff) | srgb(0x8b5be0)
 }
 
+// The chalk that's this many places round the wheel.
+pub fn Chalk.turned(self, places: Int) -> Chalk {
+  Chalk.all[(Int(self) + places).floor_mod(Chalk.all.size)]
+}
+
 // A sheet's background. No mark has this colour, so a game can treat it as transparent.
 pub const pavement = hex(0x33363d)
 
