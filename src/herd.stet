@@ -1,7 +1,9 @@
-// Invents a herd from a seed.
+// Invents a herd from a seed: its usual one, or one that was chosen.
 import parallel
 import random { Rng }
 import ./animal { Animal, Design }
+import ./choice { Choice, Entry }
+import ./coats { Request, give_out }
 import ./hand { Hand }
 import ./palette { Chalk, Palette }
 import ./species { Species }
@@ -65,9 +67,52 @@ fn design_of(seed: Int, species: Species) -> Design {
   invent_design(species, coat, edit rng)
 }
 
-pub fn invent(seed: Int) -> List<Animal> uses nothing {
-  claim 5 <= result.size <= 7
+// An entry's animal with any ending that it names, but still in its own colours.
+fn design_for(seed: Int, entry: Entry) -> Design {
+  own = design_of(entry.seed else seed, entry.species)
+  Design { ..own, fate: entry.fate else own.fate }
+}
+
+spec fn trim_gap(palette: Palette) -> Int { (Int(palette.trim) - Int(palette.coat)).floor_mod(8) }
+
+// `own` is the animal of the entry's seed and species. Nothing else of the herd appears here, and
+// only the coat is left open, so an animal can't depend on its company in any other way.
+spec fn is_as_asked(design: Design, entry: Entry, own: Design) -> Bool {
+  design.species == entry.species
+    and identical(design.fate, entry.fate else own.fate)
+    and identical(design.hand, own.hand)
+    and (entry.coat is none or entry.coat == design.palette.coat)
+    and trim_gap(design.palette) == trim_gap(own.palette)
+}
+
+fn chosen_designs(seed: Int, chosen: Choice) -> List<Design> {
+  claim result.size == chosen.entries.size
+  claim every at, entry in chosen.entries {
+    is_as_asked(result[at], entry, design_of(entry.seed else seed, entry.species))
+  }
+
+  claim are_all_different(result)
+
+  wanted = chosen.entries.map(entry => design_for(seed, entry))
+  given = give_out(List.filled_by(wanted.size, at => {
+    Request { named: chosen.entries[at].coat, own: wanted[at].palette.coat }
+  }))
+
+  List.filled_by(wanted.size, at => {
+    Design { ..wanted[at], palette: wanted[at].palette.with_coat(given[at]) }
+  })
+}
+
+pub fn invent(seed: Int, chosen: Choice? = none) -> List<Animal> uses nothing {
+  claim if chosen is none { 5 <= result.size <= 7 }
+  claim if chosen is some(list) {
+    result.size == list.entries.size and every at, entry in list.entries {
+      is_as_asked(result[at].design, entry, design_of(entry.seed else seed, entry.species))
+    }
+  }
+
   claim are_all_different(result.map(animal => animal.design))
 
-  parallel.map(designs(seed), design => Animal(design))
+  herd = if chosen is some(list) { chosen_designs(seed, list) } else { designs(seed) }
+  parallel.map(herd, design => Animal(design))
 }

@@ -48,3 +48,47 @@ test "the animals that aren't in a usual herd have the usual variety" {
     expect Set.of(gaps) == Set.of([2, 3, 4, 5, 6])
   }
 }
+
+fn listed(seed: Int, list: Str) -> List<Design> { chosen_designs(seed, Choice.parse(list)) }
+
+test "listing a usual herd's species gives that herd" (seed: Int) {
+  expect listed(seed, designs(seed).map(design => design.species.name).join(",")) == designs(seed)
+}
+
+test "an entry takes the animal of its own seed, or else that of the herd's" (seed: Int, own: Int) {
+  expect listed(seed, "lion:{own},horse")[0] == design_of(own, :lion)
+  expect listed(seed, "horse,lion:{own}")[0] == design_of(seed, :horse)
+}
+
+test "of two yellow animals, the later one turns green" {
+  horse = design_of(6, :horse)
+  expect horse.palette == Palette { coat: :yellow, trim: :blue }
+  expect listed(6, "lion:16,horse")
+    == [design_of(16, :lion), Design { ..horse, palette: Palette { coat: :green, trim: :violet } }]
+}
+
+test "an animal is the same alone as in any company" (seed: Int, other_seed: Int) {
+  var rng = random.new(seed)
+  entries = rng.sample(Species.all, 7).map(species => "{species.name}:{rng.between(-99, 99)}")
+  herd = listed(seed, entries.join(","))
+  expect Set.of(herd.map(design => design.palette.coat)).size == 7
+  for at, design in herd {
+    alone = "{entries[at]}:{design.fate.ending}:{design.palette.coat.name}"
+    expect listed(other_seed, alone) == [design]
+  }
+}
+
+test "an ending keeps an animal's colours and its first two stages" {
+  species = each(Species.all.filter(species => species.fates().size > 1))
+  [one, other] = species.endings().map(ending => Animal(listed(2, "{species.name}:{ending}")[0]))
+    else panic("it has two")
+  expect [one.design.fate.ending, other.design.fate.ending] == species.endings()
+  expect one.design.palette == other.design.palette and one.stages[..2] == other.stages[..2]
+  expect one.arrival() != other.arrival()
+}
+
+test "a new coat changes no shape and no count" {
+  (own, dyed) = (Animal(listed(2, "lion")[0]), Animal(listed(2, "lion:violet")[0]))
+  expect dyed.design.palette.coat == :violet and own.design.palette.coat != :violet
+  expect dyed.stages == own.stages
+}

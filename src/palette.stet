@@ -29,6 +29,11 @@ pub const pupil_color = hex(0x08080c)
 // The two sticks that an animal is drawn with.
 pub data Palette { coat: Chalk, trim: Chalk }
 
+// The trim moves as many places round the wheel as the coat does.
+pub fn Palette.with_coat(self, coat: Chalk) -> Palette {
+  Palette { coat, trim: @trim.turned(Int(coat) - Int(@coat)) }
+}
+
 table pavement_showing(pressure: Pressure) -> F32 {
   :dust  => 0.86
   :faint => 0.6

@@ -22,3 +22,10 @@ test "a mark has its own stick's colour, and fades toward the pavement's as the 
   expect shades.last() == full and shades[0].red > pavement.red
   for at in 1..shades.size { expect shades[at - 1].red < shades[at].red }
 }
+
+test "a new coat takes the trim round the wheel with it, either way" {
+  palette = Palette { coat: :orange, trim: :blue }
+  expect palette.with_coat(:mint) == Palette { coat: :mint, trim: :red }
+  expect palette.with_coat(:mint).with_coat(:pink) == Palette { coat: :pink, trim: :green }
+  expect palette.with_coat(:orange) == palette
+}
