@@ -70,7 +70,13 @@ fn on_arrival(spot: Spot, way: Route) -> Vec3 {
     + vec3(F32(spot.x - cell_width / 2) + 0.5, 0, F32(ground_row - spot.y) + 0.5)
 }
 
-// The labels go down in steps above the bench, so that no leader line crosses another's words.
+// The labels go down in steps above the bench, so that no leader line crosses another's words. The
+// bench slopes down the picture, and a small herd doesn't reach its low end, so nor do the labels.
+fn baseline_for(at: Int, count: Int) -> F32 {
+  if route.is_small_herd(count) { return 62 + 294 * route.along_bench(at, count) }
+  62 + 294 * F32(at) / F32(count - 1)
+}
+
 fn notes_for(herd: [Animal], routes: [Route]) -> List<Note> {
   page = camera_for(usual_width)
   arrivals = List.filled_by(herd.size, at => {
@@ -81,7 +87,7 @@ fn notes_for(herd: [Animal], routes: [Route]) -> List<Note> {
     Note {
       heading: design.label(),
       detail: "Now {design.fate.passes_for}. {ledger.left} of {ledger.start} pixels",
-      baseline: 62 + 294 * F32(at) / F32(herd.size - 1),
+      baseline: baseline_for(at, herd.size),
       subject: page.project(above_head),
     }
   })
@@ -113,7 +119,7 @@ pub fn draw(seed: Int, herd: [Animal], width: Width) -> Picture uses nothing {
   footprints = herd.sum(animal => animal.arrival().ledger.footprints.size)
   annotation.write_title(edit picture, scale, "Relocation of pavement drawings", [
     "Presentation model, scheme {seed}. Card, basswood and chalk. Rain not shown.",
-    "{herd.size} animals, {footprints} footprints. All chalk accounted for.",
+    "{herd.size.with_noun("animal")}, {footprints} footprints. All chalk accounted for.",
   ])
 
   picture

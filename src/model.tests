@@ -1,4 +1,5 @@
 import ./animal { Design }
+import ./choice { Choice }
 import ./herd
 import ./lettering { Pen }
 import ./palette { Chalk }
@@ -24,8 +25,7 @@ test "the camera can see every arrival's eye, though it's under the bench" {
   }
 }
 
-fn check_labels_are_clear(seed: Int) {
-  animals = herd.invent(seed)
+fn check_labels_are_clear(seed: Int, animals: [Animal]) {
   notes = notes_for(animals, routes_for(seed, animals))
   for at, animal in animals {
     expect notes[at].heading.starts_with("{animal.design.species.title}, ")
@@ -38,12 +38,44 @@ fn check_labels_are_clear(seed: Int) {
 }
 
 test "every arrival has a label that's in the picture, and clear of the others and their leaders" {
-  check_labels_are_clear(each(seeds))
+  seed = each(seeds)
+  check_labels_are_clear(seed, herd.invent(seed))
 }
 
 test "and so does every arrival of any seed" (seed: Int) {
   set_time_limit(120s)
-  check_labels_are_clear(seed)
+  check_labels_are_clear(seed, herd.invent(seed))
+}
+
+fn listed(seed: Int, list: Str) -> List<Animal> { herd.invent(seed, Choice.parse(list)) }
+
+// An animal for each of the sixteen endings.
+fn every_ending(seed: Int) -> List<Animal> {
+  Species.all.flat_map(species => {
+    species.endings().flat_map(ending => listed(seed, "{species.name}:{ending}"))
+  })
+}
+
+test "and so does every ending, at every place in a herd of any size" {
+  set_time_limit(120s)
+  animals = every_ending(3)
+  twice = animals + animals
+  for count in 1..=7 {
+    for first in 0..animals.size { check_labels_are_clear(first, twice[first..first + count]) }
+  }
+}
+
+test "a small herd's labels are above the bench, however far forward an arrival's head is" {
+  (page, scene) = (camera_for(usual_width), Scene(street.solids()))
+  for count in 1..=4 {
+    var rng = random.new(count)
+    for at, way in route.plan(count, edit rng) {
+      subject = page.project(on_arrival(Spot { x: 100, y: 40 }, way))
+      note = Note { heading: "", detail: "", baseline: baseline_for(at, count), subject }
+      ray = page.ray_through(vec2(note.bounds().0.x, note.bounds().1.y + 20))
+      expect scene.hit(ray) is some(hit) and ray.at(hit.distance).z < -40  // That's the table.
+    }
+  }
 }
 
 test "every fate's label can be lettered, and one of them is Horse, revised" {
@@ -173,10 +205,7 @@ fn is_under_the_seat(point: Vec2) -> Bool {
   Scene(street.solids()).hit(ray) is some(hit) and 100 < hit.distance < 135
 }
 
-test "in the picture, every animal has its own track to a labelled place under the bench" {
-  set_time_limit(120s)
-  seed = each(1, 2)
-  animals = herd.invent(seed)
+fn check_picture(seed: Int, animals: [Animal], totals: Str) {
   photo = draw(seed, animals, test_width)
   routes = routes_for(seed, animals)
   (scene, notes) = (scene_for(animals, routes), notes_for(animals, routes))
@@ -197,6 +226,20 @@ test "in the picture, every animal has its own track to a labelled place under t
   check_words(photo, "Figure", vec2(notes[animals.size].subject.x + 10, 1345), 17, 1.9)
 
   check_words(photo, "Relocation of pavement drawings", vec2(72, 1268), 31, 2.7)
-  totals = if seed == 1 { "7 animals, 478 footprints." } else { "5 animals, 405 footprints." }
   check_words(photo, "{totals} All chalk accounted for.", vec2(72, 1335), 14.5, 1.5)
+}
+
+test "in the picture, every animal has its own track to a labelled place under the bench" {
+  set_time_limit(120s)
+  (seed, totals) = each((1, "7 animals, 478 footprints."), (2, "5 animals, 405 footprints."))
+  check_picture(seed, herd.invent(seed), totals)
+}
+
+test "and so does every animal in a herd of one, or of four" {
+  set_time_limit(120s)
+  (seed, list, totals) = each(
+    (13, "giraffe:violet:duck", "1 animal, 28 footprints."),
+    (2, "giraffe:13,horse,lion:41,elephant", "4 animals, 238 footprints."),
+  )
+  check_picture(seed, listed(seed, list), totals)
 }

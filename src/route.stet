@@ -40,47 +40,87 @@ fn among(points: [Vec2], share: F32) -> Vec2 {
   points[before].mix(points[before + 1], position - F32(before))
 }
 
+// A small herd has all its walking stages stood along its routes, which have to leave room for
+// them.
+pub fn is_small_herd(count: Int) -> Bool { count <= 4 }
+
+// How far along the bench an animal's place is, from 0 to 1.
+pub fn along_bench(lane: Int, count: Int) -> F32 { (F32(lane) + 0.5) / F32(count) }
+
 // A route for each of `count` animals, in the order that they stand in under the bench.
 pub fn plan(count: Int, edit rng: Rng) -> List<Route> {
-  require count >= 2
-
   var routes = List<Route>()
   for lane in 0..count {
-    side = F32(lane) / F32(count - 1)
-    drawn_at =
-      among(drawing_line, side) + vec2(F32(rng.between(-12, 12)), F32(rng.between(-10, 10)))
+    nudge = vec2(F32(rng.between(-12, 12)), F32(rng.between(-10, 10)))
     place = vec2(
-      shading.mix(shelter_low.x + 22, shelter_high.x - 22, (F32(lane) + 0.5) / F32(count)),
+      shading.mix(shelter_low.x + 22, shelter_high.x - 22, along_bench(lane, count)),
       shelter_low.y + 42 + F32(lane % 2) * 16,
     )
 
-    // The tracks draw together in front of the bench, and part again to find room under it.
-    gathering = vec2(660 + 250 * side, 300 - 60 * side)
-    heading = vec2(shading.sign(gathering.x - drawn_at.x), side * 0.9 - 0.25)
-    start = drawn_at + vec2(heading.x * 46, -22)
-    controls = [
-      start,
-      start + heading * (190 - 110 * side),
-      gathering,
-      gathering + vec2(30, 90),
-      place - vec2(0, 110),
-      place,
-    ]
-    routes.push(Route { drawn_at, path: evenly_spaced(wander(controls, edit rng)) })
+    routes.push(
+      if is_small_herd(count) {
+        keeping_apart(along_bench(lane, count), nudge, place, edit rng)
+      } else {
+        drawing_together(F32(lane) / F32(count - 1), nudge, place, edit rng)
+      }
+    )
   }
 
   routes
 }
 
+// The tracks draw together in front of the bench, and part again to find room under it.
+fn drawing_together(side: F32, nudge: Vec2, place: Vec2, edit rng: Rng) -> Route {
+  drawn_at = among(drawing_line, side) + nudge
+  gathering = vec2(660 + 250 * side, 300 - 60 * side)
+  heading = vec2(shading.sign(gathering.x - drawn_at.x), side * 0.9 - 0.25)
+  start = drawn_at + vec2(heading.x * 46, -22)
+  controls = [
+    start,
+    start + heading * (190 - 110 * side),
+    gathering,
+    gathering + vec2(30, 90),
+    place - vec2(0, 110),
+    place,
+  ]
+  Route { drawn_at, path: evenly_spaced(wander(controls, 150, edit rng)) }
+}
+
+// Where a drawing is, and the two points that its route bends toward.
+data Course { drawing: Vec2, first_bend: Vec2, last_bend: Vec2 }
+
+// A herd of four takes these courses, and a smaller one goes between them. They're long enough, and
+// far enough apart, that no stage covers any of another in the picture. model.tests checks that.
+const courses = [
+  Course { drawing: vec2(72, 530), first_bend: vec2(320, 540), last_bend: vec2(570, 390) },
+  Course { drawing: vec2(68, 340), first_bend: vec2(330, 310), last_bend: vec2(715, 210) },
+  Course { drawing: vec2(146, 130), first_bend: vec2(400, 140), last_bend: vec2(890, 95) },
+  Course { drawing: vec2(530, 58), first_bend: vec2(860, 10), last_bend: vec2(1090, 120) },
+]
+
+fn keeping_apart(along: F32, nudge: Vec2, place: Vec2, edit rng: Rng) -> Route {
+  (first, last) = (along_bench(0, courses.size), along_bench(courses.size - 1, courses.size))
+  side = (along - first) / (last - first)
+  drawn_at = among(courses.map(course => course.drawing), side) + nudge
+  controls = [
+    drawn_at + vec2(46, -22),
+    among(courses.map(course => course.first_bend), side),
+    among(courses.map(course => course.last_bend), side),
+    place - vec2(0, 110),
+    place,
+  ]
+  Route { drawn_at, path: evenly_spaced(wander(controls, 75, edit rng)) }
+}
+
 // Follows the curve loosely at first, and more directly as the rain gets nearer.
-fn wander(controls: [Vec2], edit rng: Rng) -> List<Vec2> {
+fn wander(controls: [Vec2], sway: F32, edit rng: Rng) -> List<Vec2> {
   (bends, phase) = (1.6 + F32(rng.float()) * 1.6, F32(rng.float()))
   List.filled_by(path_points, at => {
     share = F32(at) / (path_points - 1)
     sideways = (
       on_curve(controls, share + 0.01) - on_curve(controls, share - 0.01)
     ).normalize_or_zero().perpendicular()
-    freedom = 150 * share * (1 - share) * (1 - share)
+    freedom = sway * share * (1 - share) * (1 - share)
     on_curve(controls, share) + sideways * freedom * shading.sin((share * bends + phase) * tau)
   })
 }

@@ -1,7 +1,7 @@
 import ./herd
 import ./street { bystander, pavement_size }
 
-type HerdSize = Int where herd.smallest <= it <= herd.largest
+type HerdSize = Int where 1 <= it <= herd.largest
 
 fn routes_for(seed: Int, count: Int) -> List<Route> {
   var rng = random.new(seed)
@@ -43,7 +43,7 @@ test "nobody steps off the pavement, or into the bench or the bystander" (
 }
 
 test "equal shares of a route are equally long" {
-  route = routes_for(3, 6)[each(0..6)]
+  route = each(routes_for(3, each(1, 4, 6)))
   stride = (route.at(0.02) - route.at(0)).length()
   for step in 1..50 {
     share = F32(step) / 50
