@@ -1,9 +1,10 @@
-// chalk-animals SEED [--out FOLDER] [--width PIXELS]
+// chalk-animals SEED [--animals LIST] [--out FOLDER] [--width PIXELS]
 // chalk-animals --choices
 import cli
 import io
+import system
 import ./animal { Animal }
-import ./choice
+import ./choice { Choice }
 import ./herd
 import ./model
 import ./picture { Picture }
@@ -12,21 +13,25 @@ import ./sheet
 // Invents a herd of chalk animals, and saves a sheet for each and a picture of their migration.
 data Options {
   seed: Int?,  // any whole number; the same one gives the same herd
-  out: cli.File?,  // save the pictures here (default: herd/SEED)
+  animals: Text?,  // choose one to seven, as in giraffe:duck:yellow,lion:41
+  out: cli.File?,  // save here (default: herd/SEED, or herd/SEED-chosen)
   width: model.Width = model.usual_width,  // draw the migration this wide
   choices: Bool,  // just list the species, endings and coats, which needs no SEED
 }
 
 Options is cli.Cli {
-  seed as "SEED", out as "-o --out FOLDER", width as "-w --width PIXELS"
+  seed as "SEED",
+  animals as "-a --animals LIST",
+  out as "-o --out FOLDER",
+  width as "-w --width PIXELS"
 }
 
 fn sheet_name(animal: Animal) -> Text { "{animal.design.species.name}.ppm" }
 
-fn save_pictures(seed: Int, folder: Path, width: model.Width) {
+fn save_pictures(seed: Int, chosen: Choice?, folder: Path, width: model.Width) {
   // Every animal's own sheet is saved under its own name, and listed with its own line.
   claim if succeeds {
-    every animal in herd.invent(seed) {
+    every animal in herd.invent(seed, chosen) {
       any save(_, name, picture, line) returned _ {
         name == sheet_name(animal)
           and picture == sheet.draw(animal)
@@ -36,7 +41,7 @@ fn save_pictures(seed: Int, folder: Path, width: model.Width) {
   }
 
   io.make_folders(folder)
-  animals = herd.invent(seed)
+  animals = herd.invent(seed, chosen)
   for animal in animals {
     save(folder, sheet_name(animal), sheet.draw(animal), arrival_line(animal))
   }
@@ -63,6 +68,10 @@ fn arrival_line(animal: Animal) -> Text {
 
 fn main() -> u8 {
   options = cli.read<Options>("chalk-animals") catch e { return cli.report(e) }
+  chosen = options.animals.map(list => Choice.parse(list)) catch refusal {
+    return io.report(2, "chalk-animals: --animals: {system.unquoted_line(refusal.message)}")
+  }
+
   if options.choices {
     Console.print(choice.menu())
     return 0
@@ -72,8 +81,11 @@ fn main() -> u8 {
     else return cli.report(cli.invalid("chalk-animals", "too few arguments for SEED: expected 1"))
 
   // Each seed has a folder of its own, so that two herds don't get mixed up.
-  folder: Path = options.out?.path() else "herd/{seed}"
-  save_pictures(seed, folder, options.width) catch e { return io.report(1, "chalk-animals: {e}") }
+  name = if chosen is none { "{seed}" } else { "{seed}-chosen" }
+  folder: Path = options.out?.path() else "herd/{name}"
+  save_pictures(seed, chosen, folder, options.width) catch e {
+    return io.report(1, "chalk-animals: {e}")
+  }
 
   0
 }

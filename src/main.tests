@@ -128,3 +128,102 @@ test "--choices lists the species, endings and coats, with or without a seed" wi
     expect files_and_folders() == before
   })
 }
+
+test "a chosen herd is listed in the list's order" with scenarios {
+  with_tool(() => {
+    listing = """
+      lion.ppm         Lion, not to scale. Now a confident mouse, with 720 of 3052 pixels left after 106 footprints
+      horse.ppm        Horse, revised. Now a dachshund, broadly, with 863 of 2535 pixels left after 58 footprints
+      migration.ppm    The whole migration, as an architect's model
+      """
+
+    list = "lion,horse"
+    expect run_command("2 --width 60 --animals {list}") == CommandResult { stdout: "{listing}\n" }
+  })
+}
+
+test "a herd may be one animal, with its ending and coat named" with scenarios {
+  with_tool(() => {
+    listing = """
+      giraffe.ppm      Giraffe, lowered. Now a sort of duck, with 463 of 1310 pixels left after 28 footprints
+      migration.ppm    The whole migration, as an architect's model
+      """
+
+    list = "giraffe:violet:duck"
+    expect run_command("13 --width 60 -a {list}") == CommandResult { stdout: "{listing}\n" }
+  })
+}
+
+test "a herd may be seven animals, from several seeds" with scenarios {
+  with_tool(() => {
+    listing = """
+      giraffe.ppm      Giraffe, lowered. Now a sort of duck, with 463 of 1310 pixels left after 28 footprints
+      horse.ppm        Horse, revised. Now a dachshund, broadly, with 863 of 2535 pixels left after 58 footprints
+      lion.ppm         Lion, domestic scale. Now somebody's cat, with 904 of 2950 pixels left after 93 footprints
+      peacock.ppm      Peacock, first phase. Now a chick, again, with 428 of 2955 pixels left after 133 footprints
+      elephant.ppm     Elephant, abridged. Now a serviceable pig, with 1008 of 2734 pixels left after 59 footprints
+      stag.ppm         Stag, reduced. Now an adequate rabbit, with 794 of 1900 pixels left after 41 footprints
+      unicorn.ppm      Unicorn, to budget. Now a reliable donkey, with 1081 of 2101 pixels left after 30 footprints
+      migration.ppm    The whole migration, as an architect's model
+      """
+
+    list =
+      "giraffe:13:duck,horse:yellow,lion:41,peacock:1,elephant:pig,stag:pink:13,unicorn:donkey:1"
+    expect run_command("2 --width 60 --animals {list}") == CommandResult { stdout: "{listing}\n" }
+  })
+}
+
+test "only the chosen sheets and their model are saved, in a folder of their own" with scenarios {
+  with_tool(() => {
+    expect run_command("-2 --width 150 --animals lion,stag:5").exit_code == 0
+    expect files_and_folders().filter(name => name.ends_with(".ppm")).sorted()
+      == ["lion", "migration", "stag"].map(name => "herd/-2-chosen/{name}.ppm")
+
+    animals = herd.invent(-2, Choice.parse("lion,stag:5"))
+    expect saved("herd/-2-chosen/migration.ppm") == model.draw(-2, animals, 150).ppm()
+  })
+}
+
+test "a sheet is the same in any herd, whether its coat was named or all that was free"
+    with scenarios {
+  with_tool(() => {
+    // Both of these are yellow, so the horse takes the next coat.
+    expect run_command("6 -w 60 -o one -a lion:16,horse").exit_code == 0
+    expect run_command("16 -w 60 -o other -a horse:6:green,stag,lion").exit_code == 0
+    expect saved("one/lion.ppm") == saved("other/lion.ppm")
+    expect saved("one/horse.ppm") == saved("other/horse.ppm")
+  })
+}
+
+test "naming an ending leaves a sheet's top row as it was" with scenarios {
+  with_tool(() => {
+    expect run_command("2 -w 60 -o own -a horse").stdout.contains("dachshund")
+    expect run_command("2 -w 60 -o named -a horse:goose").stdout.contains("goose")
+    (own, named) = (from_ppm(saved("own/horse.ppm")), from_ppm(saved("named/horse.ppm")))
+    expect chalk_in(own, 0, 0, cells: 16) == chalk_in(named, 0, 0, cells: 16)
+    expect chalk_in(own, 5, 0) != chalk_in(named, 5, 0)
+  })
+}
+
+test "a wrong list is refused, with nothing listed or saved, not even a folder" with scenarios {
+  with_tool(() => {
+    (list, word) = each(
+      ("horse:duck", "dachshund"),
+      ("horse:violet,lion:violet", "violet"),
+      ("horse,lion,horse:13", "horse"),
+      ("elephant,giraffe,horse,lion,crocodile,stegosaurus,camel,stag", "seven"),
+      ("", "empty"),
+    )
+    before = files_and_folders()
+    result = run_command("2 --width 60 --animals '{list}' {each("", "--out zoo", "--choices")}")
+    expect result.exit_code == 2 and result.stdout == "" and result.stderr.contains(word)
+    expect files_and_folders() == before
+  })
+}
+
+test "a list needs SEED, even if every entry has a seed of its own" with scenarios {
+  with_tool(() => {
+    result = run_command("--animals lion:41")
+    expect result.exit_code == 2 and result.stderr.contains("SEED")
+  })
+}

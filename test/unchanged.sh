@@ -13,3 +13,6 @@ checksum_of() {
 test "$(checksum_of 1)" = "4126398203 25752167"
 test "$(checksum_of 2)" = "909452255 18674029"
 test "$(checksum_of 17)" = "2284260643 22213099"
+
+# Listing a usual herd's species, in their usual order, changes nothing either.
+test "$(checksum_of 2 --animals camel,horse,elephant,peacock,lion)" = "909452255 18674029"
