@@ -42,15 +42,27 @@ fn cut_out(drawn: Sprite, place: Vec2, faces_left: Bool, color_of: fn(Mark) -> R
 // A frame of a walking loop in which the legs are well apart.
 const mid_stride = 8
 
-// Each animal is shown twice: as it set off, in a paler card, and as it arrived.
-fn cut_outs(animal: Animal, way: Route) -> List<Solid> {
-  (palette, leaving, arrival) = (animal.design.palette, animal.stages[1], animal.arrival())
-  [
-    cut_out(leaving.frames[mid_stride], way.at(0.14), way.heading(0).x < 0, mark => {
+// Where the stage in this row of the sheet stands. The walking stages are evenly spaced, from just
+// clear of the drawing's outline to the end of the route.
+fn stand_for(row: Int, last_row: Int, way: Route) -> Vec2 {
+  way.at(shading.mix(0.14, 1, F32(row - 1) / F32(last_row - 1)))
+}
+
+// Each animal is shown as it set off and as it arrived, and in a small herd at every stage between.
+// All but the arrival are in a paler card.
+fn cut_outs(animal: Animal, way: Route, herd_size: Int) -> List<Solid> {
+  (palette, last_row) = (animal.design.palette, animal.stages.size - 1)
+  on_the_way = if route.is_small_herd(herd_size) { last_row - 1 } else { 1 }
+  var cards = List<Solid>()
+  for row in 1..=on_the_way {
+    frame = animal.stages[row].frames[mid_stride]
+    cards.push(cut_out(frame, stand_for(row, last_row, way), way.heading(0).x < 0, mark => {
       palette.on_card(mark).mix(street.card, if mark.stick == :pupil { 0 } else { 0.15 })
-    }),
-    cut_out(arrival.frames[mid_stride], way.at(1), false, mark => palette.on_card(mark)),
-  ]
+    }))
+  }
+
+  arrival = animal.arrival().frames[mid_stride]
+  cards + [cut_out(arrival, way.at(1), false, mark => palette.on_card(mark))]
 }
 
 fn routes_for(seed: Int, herd: [Animal]) -> List<Route> {
@@ -60,7 +72,7 @@ fn routes_for(seed: Int, herd: [Animal]) -> List<Route> {
 
 fn scene_for(herd: [Animal], routes: [Route]) -> Scene {
   var pieces = street.solids()
-  for at, animal in herd { pieces.append(cut_outs(animal, routes[at])) }
+  for at, animal in herd { pieces.append(cut_outs(animal, routes[at], herd.size)) }
   Scene(pieces)
 }
 

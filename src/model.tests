@@ -1,5 +1,6 @@
 import ./animal { Design }
 import ./choice { Choice }
+import ./hand { Hand }
 import ./herd
 import ./lettering { Pen }
 import ./palette { Chalk }
@@ -76,6 +77,83 @@ test "a small herd's labels are above the bench, however far forward an arrival'
       expect scene.hit(ray) is some(hit) and ray.at(hit.distance).z < -40  // That's the table.
     }
   }
+}
+
+// How far along its track each of a small herd's five walking stages stands.
+const stands: [F32] = [0.14, 0.355, 0.57, 0.785, 1]
+
+// The room that each of them is allowed: to either side of its stand, and above it. Any animal fits
+// its rooms, and no two rooms overlap, so the tests needn't try every herd with every seed.
+const rooms = [vec2(45, 84), vec2(43, 80), vec2(41, 83), vec2(38, 77), vec2(38, 55)]
+
+fn check_fits_its_rooms(animal: Animal) {
+  for at, room in rooms {
+    for grain in animal.stages[at + 1].frames[mid_stride].grains {
+      expect (F32(grain.spot.x) - 63.5).abs() < room.x and 91.5 - F32(grain.spot.y) < room.y
+    }
+  }
+}
+
+test "every ending's stages fit their rooms, drawn by the longest hand or the tallest" {
+  set_time_limit(120s)
+  species = each(Species.all)
+  hand = each(
+    Hand { body: vec2(1.12, 0.88), legs: 0.8, neck: 1.18, head: 1.22, wobble: 0 },
+    Hand { body: vec2(0.92, 1.15), legs: 1.25, neck: 1.18, head: 1.22, wobble: 500 },
+  )
+  for fate in species.fates() {
+    check_fits_its_rooms(Animal(Design { ..herd.designs(1)[0], species, fate, hand }))
+  }
+}
+
+test "and so do those of any seed's animal" (seed: Int, species: Species) {
+  set_time_limit(120s)
+  check_fits_its_rooms(listed(seed, species.name)[0])
+}
+
+test "in a small herd, the camera sees all of every stage's room" (seed: Int) {
+  view = camera_for(usual_width).ray_through(vec2(0, 0)).direction
+  for count in 1..=4 {
+    var rng = random.new(seed)
+    cards = route.plan(count, edit rng)
+      .flat_map(way => {
+        List.filled_by(5, at => (stand_for(at + 1, 5, way), rooms[at]))
+      })
+      .sorted_by(((stand, _)) => stand.y)
+
+    for at, (back, back_room) in cards {
+      for (front, front_room) in cards[..at] {
+        // Where the line of sight to the farther card's feet crosses the nearer card's plane.
+        crossing = Vec3.of(back - front, 0) - view * ((back.y - front.y) / view.y)
+        expect crossing.z > front_room.y or crossing.x.abs() > front_room.x + back_room.x
+      }
+    }
+  }
+}
+
+test "nothing in the model hides any of an eye, even with tall animals in front of low ones" {
+  set_time_limit(120s)
+  animals = listed(5, "crocodile:hedgehog,giraffe:duck,stegosaurus,camel")
+  few = animals[..each(1..=4)]
+  routes = routes_for(5, few)
+  (scene, camera) = (scene_for(few, routes), camera_for(usual_width))
+  for at, animal in few {
+    for stage, share in stands {
+      for grain in animal.stages[stage + 1].frames[mid_stride].eye.grains() {
+        point = Vec3.of(routes[at].at(share), 0)
+          + vec3(F32(grain.spot.x) - 63.5, 0, 91.5 - F32(grain.spot.y))
+        ray = camera.ray_through(camera.project(point))
+        expect scene.hit(ray) is some(hit) and (ray.at(hit.distance) - point).length() < 0.1
+      }
+    }
+  }
+}
+
+test "an animal stands five times in a herd of up to four, and twice in a larger one" {
+  lions = listed(1, "lion")
+  way = routes_for(1, lions)[0]
+  expect [1, 2, 3, 4, 5, 6, 7].map(count => cut_outs(lions[0], way, count).size)
+    == [5, 5, 5, 5, 2, 2, 2]
 }
 
 test "every fate's label can be lettered, and one of them is Horse, revised" {
@@ -215,7 +293,10 @@ fn check_picture(seed: Int, animals: [Animal], totals: Str) {
     check_track(photo, scene, animal, way)
 
     facing = shading.sign(way.heading(0).x)
-    check_cut_out(photo, animal.stages[1].frames[mid_stride], coat, way.at(0.14), facing)
+    for stage, share in stands[..if animals.size <= 4 { 4 } else { 1 }] {
+      check_cut_out(photo, animal.stages[stage + 1].frames[mid_stride], coat, way.at(share), facing)
+    }
+
     check_cut_out(photo, animal.arrival().frames[mid_stride], coat, way.at(1), 1)
     check_label(photo, animal, way.at(1), notes[at])
   }

@@ -92,10 +92,10 @@ data Course { drawing: Vec2, first_bend: Vec2, last_bend: Vec2 }
 // A herd of four takes these courses, and a smaller one goes between them. They're long enough, and
 // far enough apart, that no stage covers any of another in the picture. model.tests checks that.
 const courses = [
-  Course { drawing: vec2(72, 530), first_bend: vec2(320, 540), last_bend: vec2(570, 390) },
-  Course { drawing: vec2(68, 340), first_bend: vec2(330, 310), last_bend: vec2(715, 210) },
-  Course { drawing: vec2(146, 130), first_bend: vec2(400, 140), last_bend: vec2(890, 95) },
-  Course { drawing: vec2(530, 58), first_bend: vec2(860, 10), last_bend: vec2(1090, 120) },
+  Course { drawing: vec2(72, 530), first_bend: vec2(330, 550), last_bend: vec2(580, 380) },
+  Course { drawing: vec2(68, 350), first_bend: vec2(330, 295), last_bend: vec2(715, 180) },
+  Course { drawing: vec2(146, 125), first_bend: vec2(400, 140), last_bend: vec2(890, 100) },
+  Course { drawing: vec2(530, 58), first_bend: vec2(860, 15), last_bend: vec2(1090, 120) },
 ]
 
 fn keeping_apart(along: F32, nudge: Vec2, place: Vec2, edit rng: Rng) -> Route {
