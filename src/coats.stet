@@ -42,9 +42,42 @@ pub fn give_out(requests: [Request]) -> List<Chalk> {
     if request.named is some(coat) { result[at] == coat } else { result.has(request.own) }
   }
 
+  // An animal keeps its own coat if nobody names it, and nobody earlier has the same one.
+  claim every at, request in requests {
+    if request.named is none
+        and every other in requests { other.named != request.own }
+        and every j in 0..at {
+          requests[j].named is not none or requests[j].own != request.own
+        } {
+      result[at] == request.own
+    }
+  }
+
   picks = List.filled_by(requests.size, at => first_pick(requests, at))
+  prove every i in 0..picks.size {
+    every j in 0..i { picks[i] is none or picks[i] != picks[j] }
+  }
+
   var taken = picks.filter_map(pick => pick), coats = List<Chalk>()
   for at, request in requests {
+    invariant coats.size == at
+    invariant every i in 0..picks.size {
+      if picks[i] is some(pick) { taken.has(pick) }
+    }
+
+    invariant every i in 0..at { taken.has(coats[i]) }
+    invariant every i in 0..at {
+      every j in 0..picks.size {
+        if picks[j] is some(pick) { (coats[i] == pick) == (i == j) }
+      }
+    }
+
+    invariant every i in 0..at {
+      every j in 0..i { coats[i] != coats[j] }
+    }
+
+    invariant every i in 0..at { requests[i].named is not none or picks.has(requests[i].own) }
+
     coat = picks[at] else first_free_after(request.own, taken)
     taken.push_unique(coat)
     coats.push(coat)

@@ -85,6 +85,11 @@ spec fn is_as_asked(design: Design, entry: Entry, own: Design) -> Bool {
     and trim_gap(design.palette) == trim_gap(own.palette)
 }
 
+spec fn lists_just_the_species(chosen: Choice, herd: [Design]) -> Bool {
+  chosen.entries.size == herd.size
+    and every at, entry in chosen.entries { identical(entry, Entry { species: herd[at].species }) }
+}
+
 fn chosen_designs(seed: Int, chosen: Choice) -> List<Design> {
   claim result.size == chosen.entries.size
   claim every at, entry in chosen.entries {
@@ -92,6 +97,11 @@ fn chosen_designs(seed: Int, chosen: Choice) -> List<Design> {
   }
 
   claim are_all_different(result)
+
+  // Listing just the usual herd's species, in their usual order, gives that very herd.
+  claim if lists_just_the_species(chosen, designs(seed)) {
+    every at, usual in designs(seed) { identical(result[at], usual) }
+  }
 
   wanted = chosen.entries.map(entry => design_for(seed, entry))
   given = give_out(List.filled_by(wanted.size, at => {
