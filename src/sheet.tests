@@ -1,6 +1,7 @@
 // These check the rules on the finished picture, by counting its pixels as a reader would.
 import random
 import ./animal { Design }
+import ./choice { Choice }
 import ./hand { Hand }
 import ./herd
 import ./picture { Color }
@@ -136,6 +137,11 @@ test "so does one by the most generous hand, or the meanest" {
 test "so does any animal that a seed invents, in its own colours" (seed: Int) {
   set_time_limit(120s)
   check_sheet(herd.designs(seed)[0])
+}
+
+test "so does a chosen animal that isn't in its seed's usual herd, or has a new ending and coat" {
+  list = each("stag", "crocodile:newt:violet", "horse:goose:pink")
+  check_sheet(herd.invent(2, Choice.parse(list))[0].design)
 }
 
 test "a lion's mane is left in prints of its own colour, and its shoulders in the coat's" {
