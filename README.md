@@ -18,6 +18,28 @@ It takes a few seconds, and lists what it saves:
 The seed chooses among ten species and sixteen ways of wearing out, and also the colours, the
 child's sense of proportion and the routes.
 
+## Choosing the herd
+    tmp/chalk-animals 2 --animals giraffe:duck:yellow,horse,lion:41   # saves in herd/2-chosen/
+    tmp/chalk-animals --choices                                       # lists the words
+
+`-a` or `--animals` takes one to seven entries, joined by commas. An entry is a species, and then any
+of these, in any order, each after a colon. Words are lower case.
+
+| Part | Example | What it does |
+|-|-|-|
+| An ending | `giraffe:duck` | Chooses what it arrives as. Its proportions and colours stay. |
+| A coat | `giraffe:yellow` | Changes only its colours. The trim moves round the coats as far as the coat does. |
+| A seed | `lion:41` | Takes that seed's lion, and not SEED's. |
+
+Every seed has one animal of each species, which is the one in its usual herd if that has one. The
+same seed, species, ending and coat give the same sheet in any company. SEED also decides the routes.
+
+No two animals share a species or a coat. Named coats are given out first. Then, in the list's order,
+the others keep their own if it's free, and any that are left take the next free one in the order of
+`--choices`. So name a coat if it mustn't change when the herd does.
+
+A wrong list exits with 2, says what's wrong, and saves nothing.
+
 ## The pictures
 **A sheet** is a grid of 16 by 6 cells, each 128 by 96 pixels. Its background is `#33363d`, which no
 chalk uses, so a game can treat it as transparent. Animals face right, and stand on row 91 of a cell.
@@ -32,7 +54,8 @@ Count the pixels of any frame, add those of the footprints beside it, and you ge
 
 **migration.ppm** is the architect's model. Each track has every one of that animal's footprints. It
 runs from a pencil outline of the original drawing, past the animal as it set off, to a labelled
-arrival under the bench.
+arrival under the bench. The arrivals stand from left to right in the order that they're listed. In a
+herd of one to four, all five walking stages stand along each track.
 
 ## What's proved, and what's tested
 **Proved,** of the pixels of every sheet that the program finishes drawing, in any palette:
@@ -44,17 +67,24 @@ arrival under the bench.
 - Each row has the footprints of the row above, in the same places, and at least one more. Every
   footprint is whole, and none covers another.
 
-It's also proved that a herd has five to seven animals, of different species and coats, and that a
-run which succeeds has saved each one's sheet as a PPM of exactly those pixels.
+**Proved,** of every herd:
+- No two animals share a species or a coat, and a usual herd has five to seven.
+- A chosen herd has an animal for each entry that was read, in order, with its species and any ending
+  and coat that it names. Its proportions, its ending if none is named, and how far its trim is from
+  its coat are those of its seed's animal, whatever its company.
+- That is the animal in the seed's usual herd, if there's one of its species. Listing just a usual
+  herd's species, in order, gives those very animals.
+- A run that makes a herd and succeeds has saved each one's sheet as a PPM of exactly its pixels.
 
 **Where the proofs stop.** They don't say what shape the chalk makes, which colour a stick has, that
 a sheet has six rows, or where a file is saved and what's printed about it. They say nothing about
 the captions, except that those stay out of the frames and footprints, and nothing about
-migration.ppm. Nor do they say that the program always finishes.
+migration.ppm or how a list's words are read. Nor do they say that the program always finishes.
 
 **Checked as the program runs,** which stops if one is false: that an animal's chalk, its eye and its
 footprints fit their cells, that it can afford its next footprint, that a track stays on the
-pavement, and that the alphabet has every letter that's written. No seed is known to fail these.
+pavement, that a coat is free, and that the alphabet has every letter that's written. No seed is known
+to fail these.
 
 **Only tested:**
 - Loops are smooth, keep a foot on the ground and walk forward. Captions tell the right story, and
@@ -65,8 +95,16 @@ pavement, and that the alphabet has every letter that's written. No seed is know
 - The files have the right names, and the pixels that the listing says they have. One that can't be
   saved is reported.
 - In the finished model, every animal has its own track that ends under the bench, and an arrival
-  with the right label. This is read from the pictures of two seeds. For generated seeds, the tests
-  look only at the plan: that routes end under the bench, and that labels don't collide.
+  with the right label. This is read from the pictures of two usual herds and two chosen ones. For
+  others, the tests look only at the plan: that routes end under the bench, and that labels don't
+  collide.
+- In a herd of one to four, no stage hides any of another. Each stage is allowed a box. Generated
+  animals are tested to fit their boxes, and generated routes to keep the boxes apart.
+- A list is read as it's written, and a wrong one is refused with nothing saved.
+- An animal that loses its coat takes the right one in its place, and the animals that aren't in a
+  usual herd have the usual variety.
+- An ending leaves a sheet's top row alone, and a coat changes no shape or count.
+- Three usual herds' pictures and lines match recorded checksums.
 - A seed gives the same bytes twice. The compiler also checks that the code that invents and draws
   can't read a clock, a file or an unseeded random number.
 
