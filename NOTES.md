@@ -1,10 +1,12 @@
 # Notes
 
 ## Open questions
-None.
+- Is one level of blue an acceptable price for a background that matches some chalk? The ticket wants
+  the background exact and solid chalk unchanged, but on `ffffff` that would erase the white of every
+  eye, against rules 1, 3 and 4. So just the chalk that would vanish moves, as "Other rules" says.
 
 ## Rules that must always hold
-These hold for a chosen herd as well as for a seed's usual one.
+These hold for a chosen herd as well as for a seed's usual one, and on any background.
 
 1. An animal's chalk plus its footprints equals what it started with, in every frame.
 2. Every footprint costs chalk, and each row of a sheet shows a smaller creature than the row above.
@@ -14,13 +16,17 @@ These hold for a chosen herd as well as for a seed's usual one.
    background. No part of the animal, however thin, is missing from any frame.
 6. Every animal's track ends under the bench, and its arrival has a label that's whole and clear of
    the others.
-7. The same seed and list always give the same pictures. Listing just the species of a seed's usual
-   herd, in their usual order, gives the same pictures as no list.
-8. An animal doesn't depend on its company. The same seed, species, ending and coat give the same
-   sheet, byte for byte, in any herd and at any place in the list.
+7. The same seed, list and background always give the same pictures. Listing just the species of a
+   seed's usual herd, in their usual order, gives the same pictures as no list.
+8. An animal doesn't depend on its company. The same seed, species, ending, coat and background give
+   the same sheet, byte for byte, in any herd and at any place in the list.
 9. A chosen herd is exactly what was asked for.
 10. No two animals in a herd share a species or a coat.
 11. In the model of a herd of one to four, no stage hides another's eye.
+12. A sheet's background is exactly the colour that was asked for, and no chalk has that colour.
+13. Without `--background`, or with `33363d`, every picture and line is as it was before that option,
+    byte for byte.
+14. The background has no effect on the animals, the printed lines or migration.ppm.
 
 ## Other rules
 - A sheet's top row is the full-size opening, and the first walking row has already paid for setting
@@ -41,8 +47,16 @@ These hold for a chosen herd as well as for a seed's usual one.
   turns from hooves to webs. Trim that's given up, such as a mane, leaves prints of its own colour.
 - A drawing that's lying flat looks smaller, and the rest of its chalk lies around it as faint dust.
   The dust counts as part of the animal.
+- The background shows through 86% of dust, 60% of faint chalk, 42% of light and 24% of firm, which
+  footprints are. None shows through hard chalk or a pupil.
+- Chalk that would come out exactly the background's colour has its blue moved by one level: down if
+  that's odd, and up if it's even. So an eye's white is `fffffe` on `ffffff`.
+- Captions are pale or dark, whichever contrasts more with the background. Their line of numbers is
+  quieter than the rest, unless that would leave it a contrast (WCAG's ratio) of less than 4 to 1.
+- A wrong colour is refused before anything is printed or saved, even beside `--choices`. If the list
+  is wrong too, only the list is reported. If `--background` is given twice, only the last is read.
 - Pictures of the same names are replaced, and nothing is removed. So an `--out` folder that's used
-  for two seeds may keep sheets from the first.
+  for two seeds may keep sheets from the first, and a new background replaces the sheets on the old.
 - The exit code is 2 for a wrong command line, and 1 if a picture can't be saved.
 - If the listing is piped to a program that stops reading, such as `head`, the run may end there with
   exit code 141, and the remaining pictures aren't saved.
