@@ -7,6 +7,7 @@ import ./animal { Animal }
 import ./choice { Choice }
 import ./herd
 import ./model
+import ./palette { usual_background }
 import ./picture { Picture }
 import ./sheet
 
@@ -34,7 +35,7 @@ fn save_pictures(seed: Int, chosen: Choice?, folder: Path, width: model.Width) {
     every animal in herd.invent(seed, chosen) {
       any save(_, name, picture, line) returned _ {
         name == sheet_name(animal)
-          and picture == sheet.draw(animal)
+          and picture == sheet.draw(animal, usual_background)
           and line == arrival_line(animal)
       }
     }
@@ -43,7 +44,7 @@ fn save_pictures(seed: Int, chosen: Choice?, folder: Path, width: model.Width) {
   io.make_folders(folder)
   animals = herd.invent(seed, chosen)
   for animal in animals {
-    save(folder, sheet_name(animal), sheet.draw(animal), arrival_line(animal))
+    save(folder, sheet_name(animal), sheet.draw(animal, usual_background), arrival_line(animal))
   }
 
   migration = model.draw(seed, animals, width)

@@ -1,5 +1,6 @@
 // These tests run the real main on a simulated machine.
 import server/scenarios { CommandResult, main_host, read_file_bytes, run_command }
+import ./picture { hex }
 import ./reader { chalk_in, from_ppm }
 
 fn with_tool(scene: fn()) {
@@ -55,7 +56,8 @@ test "the saved pictures are of the seed's own herd, in a folder named after it"
     animals = herd.invent(17)
     expect saved("herd/17/migration.ppm") == model.draw(17, animals, 150).ppm()
     for animal in animals {
-      expect saved("herd/17/{animal.design.species.name}.ppm") == sheet.draw(animal).ppm()
+      expect saved("herd/17/{animal.design.species.name}.ppm")
+        == sheet.draw(animal, hex(0x33363d)).ppm()
     }
   })
 }

@@ -21,8 +21,8 @@ pub fn Chalk.turned(self, places: Int) -> Chalk {
   Chalk.all[(Int(self) + places).floor_mod(Chalk.all.size)]
 }
 
-// A sheet's background. No mark has this colour, so a game can treat it as transparent.
-pub const pavement = hex(0x33363d)
+// A sheet's background, unless another is asked for.
+pub const usual_background = hex(0x33363d)
 
 pub const pupil_color = hex(0x08080c)
 
@@ -34,33 +34,50 @@ pub fn Palette.with_coat(self, coat: Chalk) -> Palette {
   Palette { coat, trim: @trim.turned(Int(coat) - Int(@coat)) }
 }
 
-table pavement_showing(pressure: Pressure) -> F32 {
-  :dust  => 0.86
-  :faint => 0.6
-  :light => 0.42
-  :firm  => 0.24
+type Percent = Int where 0 <= it <= 100
+
+table background_showing(pressure: Pressure) -> Percent {
+  :dust  => 86
+  :faint => 60
+  :light => 42
+  :firm  => 24
   :hard  => 0
 }
 
-// The build works out every shade of every stick, so the proof needn't reason about floats.
-const chalk_shades = Chalk.all.map(chalk => shades_of(chalk.color))
-const white_shades = shades_of(hex(0xffffff))
-
-fn shades_of(chalk: Color) -> List<Color> {
-  Pressure.all.map(pressure => chalk.mix(pavement, pavement_showing(pressure)))
+// It's in whole numbers, unlike Color.mix, so that the proofs needn't reason about floats.
+fn shade_of(chalk: Color, pressure: Pressure, background: Color) -> Color {
+  showing = background_showing(pressure)
+  Color {
+    red: blend(chalk.red, background.red, showing),
+    green: blend(chalk.green, background.green, showing),
+    blue: blend(chalk.blue, background.blue, showing),
+  }
 }
 
-pub fn Palette.color(self, mark: Mark) -> Color {
-  // All chalk shows, and nothing but a pupil looks like one.
-  claim result != pavement
-  claim (result == pupil_color) == (mark.stick == :pupil)
+fn blend(over: u8, under: u8, showing: Percent) -> u8 {
+  u8((Int(over) * (100 - showing) + Int(under) * showing + 50) / 100)
+}
 
-  match mark.stick {
-    :coat => chalk_shades[Int(@coat)][Int(mark.pressure)]
-    :trim => chalk_shades[Int(@trim)][Int(mark.pressure)]
-    :white => white_shades[Int(mark.pressure)]
+// A mark as it's drawn on a sheet.
+pub fn Palette.color(self, mark: Mark, background: Color) -> Color {
+  // All chalk shows, and nothing but a pupil looks like one.
+  claim result != background
+  claim is_about(result, pupil_color) == (mark.stick == :pupil)
+
+  shade = match mark.stick {
+    :coat => shade_of(@coat.color, mark.pressure, background)
+    :trim => shade_of(@trim.color, mark.pressure, background)
+    :white => shade_of(hex(0xffffff), mark.pressure, background)
     :pupil => pupil_color
   }
+
+  // A game treats the background as transparent, so chalk of just that colour would leave a hole.
+  // One level of blue keeps it, and is too little to see.
+  if shade == background { Color { ..shade, blue: shade.blue ^ 1 } } else { shade }
+}
+
+spec fn is_about(color: Color, other: Color) -> Bool {
+  color.red == other.red and color.green == other.green and -1 <= color.blue - other.blue <= 1
 }
 
 table card_showing(pressure: Pressure) -> F32 {

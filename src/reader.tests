@@ -17,12 +17,18 @@ pub fn from_ppm(file: [u8]) -> Picture {
 }
 
 // The pixels that aren't background in a run of a sheet's cells, from the top left of the first.
-pub fn chalk_in(sheet: Picture, row: Int, column: Int, cells: Int = 1) -> Map<(Int, Int), Color> {
+pub fn chalk_in(
+  sheet: Picture,
+  row: Int,
+  column: Int,
+  cells: Int = 1,
+  background: Color = hex(0x33363d),
+) -> Map<(Int, Int), Color> {
   var chalk = Map<(Int, Int), Color>()
   for y in 0..96 {
     for x in 0..128 * cells {
       color = sheet.at(column * 128 + x, row * 96 + y)
-      if color != hex(0x33363d) { chalk[(x, y)] = color }
+      if color != background { chalk[(x, y)] = color }
     }
   }
 

@@ -4,7 +4,7 @@ import ./animal { Design }
 import ./choice { Choice }
 import ./hand { Hand }
 import ./herd
-import ./picture { Color }
+import ./palette { usual_background }
 import ./reader { chalk_in }
 import ./species { Fate, Species }
 
@@ -38,7 +38,7 @@ fn design_of(species: Species, fate: Fate, hand: Hand) -> Design {
 }
 
 fn check_sheet(design: Design) {
-  sheet = draw(Animal(design))
+  sheet = draw(Animal(design), usual_background)
   expect (sheet.width, sheet.height) == (2048, 576)
 
   start = chalk_in(sheet, 0, 0).size
@@ -146,7 +146,8 @@ test "so does a chosen animal that isn't in its seed's usual herd, or has a new 
 
 test "a lion's mane is left in prints of its own colour, and its shoulders in the coat's" {
   var rng = random.new(1)
-  sheet = draw(Animal(design_of(:lion, Species.lion.fates()[0], Hand.invent(edit rng))))
+  sheet =
+    draw(Animal(design_of(:lion, Species.lion.fates()[0], Hand.invent(edit rng))), usual_background)
   (mint, red) = (hex(0x61b9ac), hex(0xce655e))
   prints = List.filled_by(6, row => chalk_in(sheet, row, 12, cells: 2))
   expect prints[5].all((_, color) => color == mint or color == red)
@@ -165,9 +166,44 @@ test "a whisker, a tail and a plume are there all through a walking loop" {
   )
   design =
     herd.designs(seed).first_where(design => design.species == species) else panic("it's there")
-  sheet = draw(Animal(design))
+  sheet = draw(Animal(design), usual_background)
   for column in 0..12 {
     expect chalk_in(sheet, 2, column)
       .any((spot, _) => (spot.0 - x).abs() <= 3 and (spot.1 - y).abs() <= 3)
   }
+}
+
+// What each colour of a mint and red animal on the usual background should be on this one.
+fn recolourings(background: Color) -> Map<Color, Color> {
+  var colors = Map.of_pairs([(hex(0x08080c), hex(0x08080c))])
+  for stick in [hex(0x6fe3cf), hex(0xff7468), hex(0xffffff)] {
+    for showing in [F32(0), 0.24, 0.42, 0.6, 0.86] {
+      colors[stick.mix(hex(0x33363d), showing)] = stick.mix(background, showing)
+    }
+  }
+
+  colors
+}
+
+// Every pixel of chalk is where it usually is, and differs only by what shows through it.
+fn check_same_chalk(animal: Animal, background: Color) {
+  (usual, sheet) = (draw(animal, hex(0x33363d)), draw(animal, background))
+  colors = recolourings(background)
+  for row in 0..6 {
+    was = chalk_in(usual, row, 0, cells: 14)
+    expect chalk_in(sheet, row, 0, cells: 14, background: background).keys() == was.keys()
+    for (x, y), before in was {
+      shade = colors.get(before) else panic("it's a shade of one of the sticks")
+      wanted = if shade == background { Color { ..shade, blue: shade.blue ^ 1 } } else { shade }
+      expect sheet.at(x, row * 96 + y) == wanted
+    }
+  }
+}
+
+test "a sheet has the same chalk on any background, even one that's the colour of its chalk" {
+  var rng = random.new(1)
+  lion = Animal(design_of(:lion, Species.lion.fates()[0], Hand.invent(edit rng)))
+  (concrete, black, white, pupil) = (0xc8c4b8, 0x000000, 0xffffff, 0x08080c)
+  (coat, trim, nearly_coat) = (0x6fe3cf, 0xff7468, 0x71e1d2)
+  check_same_chalk(lion, hex(u32(each(concrete, black, white, pupil, coat, trim, nearly_coat))))
 }
