@@ -5,10 +5,11 @@ part proofs/sheet
 import shading { vec2 }
 import ./animal { Animal, Stage, frames_per_stage }
 import ./cells { chalk_on, draw_footprints, draw_frame, shows_footprints, shows_frame }
+import ./inks { Inks }
 import ./ledger { Footprint, Ledger }
 import ./lettering { Pen }
 import ./palette { Palette }
-import ./picture { Color, Picture, hex }
+import ./picture { Color, Picture }
 import ./sprite { Sprite, cell_height, cell_width }
 
 const footprints_left = frames_per_stage * cell_width
@@ -89,10 +90,12 @@ pub fn draw(animal: Animal, background: Color) -> Picture uses nothing {
 // A whole sheet that has only its captions.
 fn draw_captions(animal: Animal, background: Color) -> Picture {
   var sheet = Picture(sheet_width, animal.stages.size * cell_height, background)
+  inks = Inks.on(background)
   for row, stage in animal.stages {
     is_last = row == animal.stages.size - 1
     write_caption(
       edit sheet,
+      inks,
       row * cell_height,
       stage,
       if is_last { animal.design.fate.passes_for } else { none },
@@ -102,8 +105,8 @@ fn draw_captions(animal: Animal, background: Color) -> Picture {
   sheet
 }
 
-fn write_caption(edit sheet: Picture, top: Int, stage: Stage, passes_for: Str?) {
-  pen = Pen { color: hex(0xe8e6e0) }
+fn write_caption(edit sheet: Picture, inks: Inks, top: Int, stage: Stage, passes_for: Str?) {
+  pen = Pen { color: inks.story }
   start = vec2(F32(caption_left) + 8.5, F32(top) + 54.5)
   pen.write(edit sheet, stage.caption, start)
   if passes_for is some(creature) {
@@ -113,5 +116,5 @@ fn write_caption(edit sheet: Picture, top: Int, stage: Stage, passes_for: Str?) 
   Ledger { left, footprints, .. } = stage.ledger
   spent = footprints.sum(footprint => footprint.pixels.size)
   account = "{left} left + {spent} in footprints = {left + spent}"
-  Pen { color: hex(0x9a9ea8) }.write(edit sheet, account, start + vec2(0, 17))
+  Pen { color: inks.account }.write(edit sheet, account, start + vec2(0, 17))
 }

@@ -5,6 +5,7 @@ import ./choice { Choice }
 import ./hand { Hand }
 import ./herd
 import ./palette { usual_background }
+import ./picture { hex }
 import ./reader { chalk_in }
 import ./species { Fate, Species }
 
@@ -200,10 +201,34 @@ fn check_same_chalk(animal: Animal, background: Color) {
   }
 }
 
-test "a sheet has the same chalk on any background, even one that's the colour of its chalk" {
+fn mint_lion() -> Animal {
   var rng = random.new(1)
-  lion = Animal(design_of(:lion, Species.lion.fates()[0], Hand.invent(edit rng)))
+  Animal(design_of(:lion, Species.lion.fates()[0], Hand.invent(edit rng)))
+}
+
+test "a sheet has the same chalk on any background, even one that's the colour of its chalk" {
   (concrete, black, white, pupil) = (0xc8c4b8, 0x000000, 0xffffff, 0x08080c)
   (coat, trim, nearly_coat) = (0x6fe3cf, 0xff7468, 0x71e1d2)
-  check_same_chalk(lion, hex(u32(each(concrete, black, white, pupil, coat, trim, nearly_coat))))
+  code = each(concrete, black, white, pupil, coat, trim, nearly_coat)
+  check_same_chalk(mint_lion(), hex(u32(code)))
+}
+
+test "a caption is written on the sheet's own background, in inks that suit it" {
+  (background, story, numbers) = each(
+    (hex(0x1b3a2a), hex(0xe8e6e0), hex(0x9a9ea8)),
+    (hex(0x808080), hex(0x000000), hex(0x000000)),
+    (hex(0xc8c4b8), hex(0x000000), hex(0x33363d)),
+  )
+  sheet = draw(mint_lion(), background)
+  left = chalk_in(sheet, 5, 0, background: background).size
+  spent = chalk_in(sheet, 5, 12, cells: 2, background: background).size
+  (fate, start) = (Species.lion.fates()[0], vec2(1800.5, 534.5))
+
+  var page = Picture(2048, 576, background)
+  Pen { color: story }.write(edit page, "Gives up {fate.sacrifices[3].what}", start)
+  account = "{left} left + {spent} in footprints = {left + spent}"
+  Pen { color: numbers }.write(edit page, account, start + vec2(0, 17))
+  Pen { color: story }.write(edit page, "Continues as {fate.passes_for}", start + vec2(0, 34))
+  expect chalk_in(sheet, 5, 14, cells: 2, background: background)
+    == chalk_in(page, 5, 14, cells: 2, background: background)
 }
