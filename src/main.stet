@@ -1,20 +1,21 @@
-// chalk-animals SEED [--animals LIST] [--out FOLDER] [--width PIXELS]
+// chalk-animals SEED [--animals LIST] [--background COLOUR] [--out FOLDER] [--width PIXELS]
 // chalk-animals --choices
 import cli
 import io
 import system
 import ./animal { Animal }
-import ./choice { Choice }
+import ./choice { Choice, Refusal }
 import ./herd
 import ./model
 import ./palette { usual_background }
-import ./picture { Picture }
+import ./picture { Color, Picture }
 import ./sheet
 
 // Invents a herd of chalk animals, and saves a sheet for each and a picture of their migration.
 data Options {
   seed: Int?,  // any whole number; the same one gives the same herd
   animals: Text?,  // choose one to seven, as in giraffe:duck:yellow,lion:41
+  background: cli.AnyText?,  // draw the sheets on this, as in c8c4b8 (default: 33363d)
   out: cli.File?,  // save here (default: herd/SEED, or herd/SEED-chosen)
   width: model.Width = model.usual_width,  // draw the migration this wide
   choices: Bool,  // just list the species, endings and coats, which needs no SEED
@@ -23,19 +24,20 @@ data Options {
 Options is cli.Cli {
   seed as "SEED",
   animals as "-a --animals LIST",
+  background as "-b --background COLOUR",
   out as "-o --out FOLDER",
   width as "-w --width PIXELS"
 }
 
 fn sheet_name(animal: Animal) -> Text { "{animal.design.species.name}.ppm" }
 
-fn save_pictures(seed: Int, chosen: Choice?, folder: Path, width: model.Width) {
+fn save_pictures(seed: Int, chosen: Choice?, background: Color, folder: Path, width: model.Width) {
   // Every animal's own sheet is saved under its own name, and listed with its own line.
   claim if succeeds {
     every animal in herd.invent(seed, chosen) {
       any save(_, name, picture, line) returned _ {
         name == sheet_name(animal)
-          and picture == sheet.draw(animal, usual_background)
+          and picture == sheet.draw(animal, background)
           and line == arrival_line(animal)
       }
     }
@@ -44,7 +46,7 @@ fn save_pictures(seed: Int, chosen: Choice?, folder: Path, width: model.Width) {
   io.make_folders(folder)
   animals = herd.invent(seed, chosen)
   for animal in animals {
-    save(folder, sheet_name(animal), sheet.draw(animal, usual_background), arrival_line(animal))
+    save(folder, sheet_name(animal), sheet.draw(animal, background), arrival_line(animal))
   }
 
   migration = model.draw(seed, animals, width)
@@ -67,10 +69,21 @@ fn arrival_line(animal: Animal) -> Text {
   "{design.label()}. Now {design.fate.passes_for}, with {chalk}"
 }
 
+fn background_from(given: cli.AnyText?) -> Color {
+  text = given?.text() else return usual_background
+  Color.parse(text) else fail Refusal {
+    message: "\"{text}\" isn't a colour. Give six hexadecimal digits, as in c8c4b8",
+  }
+}
+
 fn main() -> u8 {
   options = cli.read<Options>("chalk-animals") catch e { return cli.report(e) }
   chosen = options.animals.map(list => Choice.parse(list)) catch refusal {
     return io.report(2, "chalk-animals: --animals: {system.unquoted_line(refusal.message)}")
+  }
+
+  background = background_from(options.background) catch refusal {
+    return io.report(2, "chalk-animals: --background: {system.unquoted_line(refusal.message)}")
   }
 
   if options.choices {
@@ -84,7 +97,7 @@ fn main() -> u8 {
   // Each seed has a folder of its own, so that two herds don't get mixed up.
   name = if chosen is none { "{seed}" } else { "{seed}-chosen" }
   folder: Path = options.out?.path() else "herd/{name}"
-  save_pictures(seed, chosen, folder, options.width) catch e {
+  save_pictures(seed, chosen, background, folder, options.width) catch e {
     return io.report(1, "chalk-animals: {e}")
   }
 

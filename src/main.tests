@@ -229,3 +229,56 @@ test "a list needs SEED, even if every entry has a seed of its own" with scenari
     expect result.exit_code == 2 and result.stderr.contains("SEED")
   })
 }
+
+test "a background is on every sheet, and changes no line, name or model" with scenarios {
+  with_tool(() => {
+    (herd_wanted, option, code, folder) = each(
+      ("2", "--background c8c4b8", 0xc8c4b8, "herd/2"),
+      ("2 --animals lion,horse", "-b '#1B3A2A'", 0x1b3a2a, "herd/2-chosen"),
+      ("2 -a horse", "-b 808080 --background c8c4b8", 0xc8c4b8, "herd/2-chosen"),
+      ("2 -a horse", "-b concrete -b ffffff", 0xffffff, "herd/2-chosen"),
+    )
+    usual = run_command("{herd_wanted} --width 60")
+    (names, migration) = (files_and_folders().sorted(), saved("{folder}/migration.ppm"))
+    expect usual.exit_code == 0 and run_command("{herd_wanted} --width 60 {option}") == usual
+    expect files_and_folders().sorted() == names and saved("{folder}/migration.ppm") == migration
+
+    for line in usual.stdout.lines().filter(line => not line.starts_with("migration")) {
+      [left, start, _] =
+        line.words().filter_map(word => word.to_int()) else panic("it has 3 numbers")
+      (page, background) = (from_ppm(saved("{folder}/{line.cut(' ').0}")), hex(u32(code)))
+      expect chalk_in(page, 0, 0, background: background).size == start
+      expect chalk_in(page, 5, 11, background: background).size == left
+      expect chalk_in(page, 5, 12, cells: 2, background: background).size == start - left
+      expect page.at(2047, 575) == background
+    }
+  })
+}
+
+test "asking for the usual background changes nothing" with scenarios {
+  with_tool(() => {
+    command = "13 --width 60 -a giraffe:violet:duck"
+    usual = run_command("{command} -o usual")
+    expect usual.exit_code == 0 and run_command("{command} -o named -b 33363d") == usual
+    expect saved("named/giraffe.ppm") == saved("usual/giraffe.ppm")
+  })
+}
+
+test "a wrong colour is refused, with nothing listed or saved, not even a folder" with scenarios {
+  with_tool(() => {
+    given = each("concrete", "#789", "0xc8c4", "c8c4b880", "##c8c4b8", "-c8c4b8", "")
+    others = each("2 --width 60", "2 --width 60 -a horse", "2 -b c8c4b8", "--choices")
+    before = files_and_folders()
+    result = run_command("{others} --background '{given}'")
+    expect result.exit_code == 2 and result.stdout == ""
+    expect result.stderr.contains("\"{given}\"")
+      and result.stderr.contains("six hexadecimal digits")
+    expect files_and_folders() == before
+  })
+}
+
+test "a good colour doesn't get in the way of --choices" with scenarios {
+  with_tool(() => {
+    expect run_command("--choices -b c8c4b8") == run_command("--choices")
+  })
+}

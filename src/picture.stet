@@ -1,4 +1,5 @@
 // A grid of colours, and its PPM file.
+import codec
 
 // sRGB, as it's saved.
 pub data Color { red: u8, green: u8, blue: u8 }
@@ -6,6 +7,13 @@ pub data Color { red: u8, green: u8, blue: u8 }
 // A colour as CSS writes it, 0xrrggbb.
 pub fn hex(code: u32) -> Color {
   Color { red: u8.wrap(code >> 16), green: u8.wrap(code >> 8), blue: u8.wrap(code) }
+}
+
+// Six hexadecimal digits in either case, with or without one # in front.
+pub fn Color.parse(text: Str) -> Color? {
+  levels = try codec.from_hex(text.trim_prefix("#"))
+  [red, green, blue] = levels else return none
+  Color { red, green, blue }
 }
 
 // The byte nearest to a level that's meant to be from 0 to 255.
@@ -75,3 +83,17 @@ test "a PPM has a header, and then its rows from the top" {
 }
 
 expect hex(0x000000).mix(hex(0xff8040), 0.25) == hex(0x402010)
+
+test "a colour is read in either case, with or without a #" (color: Color) {
+  digits = codec.hex([color.red, color.green, color.blue])
+  for text in [digits, "#{digits}", digits.upper_ascii()] { expect Color.parse(text) == color }
+}
+
+expect Color.parse("#1B3a2A") == hex(0x1b3a2a)
+
+test "no other form is a colour" {
+  wrong_size = ["", "#", "#789", "c8c4", "c8c4b", "c8c4b80", "c8c4b880"]
+  wrong_marks = ["##c8c4b8", "c8c4b8#", "0xc8c4", "+c8c4b", " c8c4b8", "c8_4b8", "c8c4bg", "c8c4é"]
+  for text in wrong_size { expect Color.parse(text) is none }
+  for text in wrong_marks { expect Color.parse(text) is none }
+}

@@ -16,3 +16,6 @@ test "$(checksum_of 17)" = "2284260643 22213099"
 
 # Listing a usual herd's species, in their usual order, changes nothing either.
 test "$(checksum_of 2 --animals camel,horse,elephant,peacock,lion)" = "909452255 18674029"
+
+# Nor does asking for the usual background.
+test "$(checksum_of 1 --background 33363d)" = "4126398203 25752167"
