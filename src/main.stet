@@ -43,6 +43,13 @@ fn save_pictures(seed: Int, chosen: Choice?, background: Color, folder: Path, wi
     }
   }
 
+  // The background has no part in the model.
+  claim if succeeds {
+    any save(_, name, picture, _) returned _ {
+      name == "migration.ppm" and picture == model.draw(seed, herd.invent(seed, chosen), width)
+    }
+  }
+
   io.make_folders(folder)
   animals = herd.invent(seed, chosen)
   for animal in animals {

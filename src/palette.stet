@@ -64,6 +64,12 @@ pub fn Palette.color(self, mark: Mark, background: Color) -> Color {
   claim result != background
   claim is_about(result, pupil_color) == (mark.stick == :pupil)
 
+  // The background shows through by the mark's own share. Only chalk that would vanish is moved.
+  spec meant = meant_color(self, mark, background)
+  claim if meant == background { is_about(result, meant) } else { result == meant } by {
+    cases mark.pressure
+  }
+
   shade = match mark.stick {
     :coat => shade_of(@coat.color, mark.pressure, background)
     :trim => shade_of(@trim.color, mark.pressure, background)
@@ -74,6 +80,36 @@ pub fn Palette.color(self, mark: Mark, background: Color) -> Color {
   // A game treats the background as transparent, so chalk of just that colour would leave a hole.
   // One level of blue keeps it, and is too little to see.
   if shade == background { Color { ..shade, blue: shade.blue ^ 1 } } else { shade }
+}
+
+// This has NOTES.md's numbers, and not the code's table, so that one slip can't change both.
+spec fn meant_color(palette: Palette, mark: Mark, background: Color) -> Color {
+  if mark.stick == :pupil { return pupil_color }
+
+  stick = match mark.stick {
+    :coat => palette.coat.color
+    :trim => palette.trim.color
+    else => Color { red: 255, green: 255, blue: 255 }
+  }
+
+  percent = match mark.pressure {
+    :dust => 86
+    :faint => 60
+    :light => 42
+    :firm => 24
+    :hard => return stick
+  }
+
+  Color {
+    red: toward(stick.red, background.red, percent),
+    green: toward(stick.green, background.green, percent),
+    blue: toward(stick.blue, background.blue, percent),
+  }
+}
+
+// The level that's nearest to this share of the way from one to the other.
+spec fn toward(from: Int, to: Int, percent: Int) -> u8 {
+  u8(from + ((to - from) * percent + 50).floor_div(100))
 }
 
 spec fn is_about(color: Color, other: Color) -> Bool {
