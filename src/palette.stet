@@ -66,9 +66,7 @@ pub fn Palette.color(self, mark: Mark, background: Color) -> Color {
 
   // The background shows through by the mark's own share. Only chalk that would vanish is moved.
   spec meant = meant_color(self, mark, background)
-  claim if meant == background { is_about(result, meant) } else { result == meant } by {
-    cases mark.pressure
-  }
+  claim if meant == background { is_about(result, meant) } else { result == meant }
 
   shade = match mark.stick {
     :coat => shade_of(@coat.color, mark.pressure, background)
