@@ -32,7 +32,8 @@ of these, in any order, each after a colon. Words are lower case.
 | A seed | `lion:41` | Takes that seed's lion, and not SEED's. |
 
 Every seed has one animal of each species, which is the one in its usual herd if that has one. The
-same seed, species, ending and coat give the same sheet in any company. SEED also decides the routes.
+same seed, species, ending, coat and background give the same sheet in any company. SEED also
+decides the routes.
 
 No two animals share a species or a coat. Named coats are given out first. Then, in the list's order,
 the others keep their own if it's free, and any that are left take the next free one in the order of
@@ -40,9 +41,26 @@ the others keep their own if it's free, and any that are left take the next free
 
 A wrong list exits with 2, says what's wrong, and saves nothing.
 
+## Choosing the background
+    tmp/chalk-animals 2 --background c8c4b8            # pale concrete
+    tmp/chalk-animals 2 -a lion,horse -b '#1B3A2A'     # the shell needs quotes round a #
+
+`-b` or `--background` takes six hexadecimal digits, in either case, with or without one `#` in front.
+Every sheet has exactly that background, and it shows through dust, lightly pressed chalk and
+footprints. So give it your game's pavement, and the animals won't bring a dark halo with them.
+Captions are dark on a light background. The animals, the listing and migration.ppm don't change, and
+nor does the folder, so use `--out` to keep sheets on two backgrounds.
+
+Chalk that would be exactly the background's colour is moved by one level of blue. So a white sheep
+on `ffffff` is `fffffe`, which you can't see on the sheet, but is all there when it's cut out. Cut
+out only the exact colour, with no tolerance.
+
+A wrong colour exits with 2, says what's wanted, and saves nothing.
+
 ## The pictures
-**A sheet** is a grid of 16 by 6 cells, each 128 by 96 pixels. Its background is `#33363d`, which no
-chalk uses, so a game can treat it as transparent. Animals face right, and stand on row 91 of a cell.
+**A sheet** is a grid of 16 by 6 cells, each 128 by 96 pixels. Its background is `#33363d` unless
+you choose another. No chalk has that colour, so a game can treat it as transparent. Animals face
+right, and stand on row 91 of a cell.
 
 | Rows | Columns 1 to 12 | 13 and 14 | 15 and 16 |
 |-|-|-|-|
@@ -58,7 +76,8 @@ arrival under the bench. The arrivals stand from left to right in the order that
 herd of one to four, all five walking stages stand along each track.
 
 ## What's proved, and what's tested
-**Proved,** of the pixels of every sheet that the program finishes drawing, in any palette:
+**Proved,** of the pixels of every sheet that the program finishes drawing, in any palette and on any
+background:
 - The pixels of any frame, plus those of the footprints beside it, equal those of the first frame.
 - Each frame has fewer pixels than the one above it, and every footprint costs chalk.
 - Every frame is in one piece, joined side to side, and doesn't touch the edge of its cell. All the
@@ -66,6 +85,9 @@ herd of one to four, all five walking stages stand along each track.
 - Every frame has its whole eye: 4 pixels of pupil in 22 of white chalk.
 - Each row has the footprints of the row above, in the same places, and at least one more. Every
   footprint is whole, and none covers another.
+- The background shows through each pixel of chalk by the share for how hard it's pressed, to the
+  nearest level, and not at all through hard chalk or a pupil. Only a pixel that would then match the
+  background is moved, by one level of blue.
 
 **Proved,** of every herd:
 - No two animals share a species or a coat, and a usual herd has five to seven.
@@ -74,12 +96,15 @@ herd of one to four, all five walking stages stand along each track.
   its coat are those of its seed's animal, whatever its company.
 - That is the animal in the seed's usual herd, if there's one of its species. Listing just a usual
   herd's species, in order, gives those very animals.
-- A run that makes a herd and succeeds has saved each one's sheet as a PPM of exactly its pixels.
+- A run that makes a herd and succeeds has saved each one's sheet as a PPM of exactly its pixels. It
+  has also saved a model that's drawn from the seed, the herd and the width alone, so the background
+  has no part in it.
 
 **Where the proofs stop.** They don't say what shape the chalk makes, which colour a stick has, that
 a sheet has six rows, or where a file is saved and what's printed about it. They say nothing about
 the captions, except that those stay out of the frames and footprints, and nothing about
-migration.ppm or how a list's words are read. Nor do they say that the program always finishes.
+what migration.ppm shows or how a list or a colour is read. Nor do they say that the program always
+finishes.
 
 **Checked as the program runs,** which stops if one is false: that an animal's chalk, its eye and its
 footprints fit their cells, that it can afford its next footprint, that a track stays on the
@@ -101,10 +126,14 @@ to fail these.
 - In a herd of one to four, no stage hides any of another. Each stage is allowed a box. Generated
   animals are tested to fit their boxes, and generated routes to keep the boxes apart.
 - A list is read as it's written, and a wrong one is refused with nothing saved.
+- A colour is read as it's written and reaches every sheet, and a wrong one is refused with nothing
+  saved. It changes no file's name and no printed line.
+- A caption's inks have a contrast of at least 4 to 1 with the background. This is tried on every grey
+  and on 140,000 other colours.
 - An animal that loses its coat takes the right one in its place, and the animals that aren't in a
   usual herd have the usual variety.
 - An ending leaves a sheet's top row alone, and a coat changes no shape or count.
-- Three usual herds' pictures and lines match recorded checksums.
+- Three usual herds' pictures and lines match recorded checksums, and one does with `-b 33363d` too.
 - A seed gives the same bytes twice. The compiler also checks that the code that invents and draws
   can't read a clock, a file or an unseeded random number.
 
