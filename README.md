@@ -85,26 +85,31 @@ background:
 - Every frame has its whole eye: 4 pixels of pupil in 22 of white chalk.
 - Each row has the footprints of the row above, in the same places, and at least one more. Every
   footprint is whole, and none covers another.
-- The background shows through each pixel of chalk by the share for how hard it's pressed, to the
-  nearest level, and not at all through hard chalk or a pupil. Only a pixel that would then match the
-  background is moved, by one level of blue.
+- The background shows through chalk by a fixed share for each pressure, which NOTES.md lists, and not
+  at all through hard chalk or a pupil. The one exception is a pixel that would then match the
+  background, which is moved by one level of blue.
 
 **Proved,** of every herd:
 - No two animals share a species or a coat, and a usual herd has five to seven.
-- A chosen herd has an animal for each entry that was read, in order, with its species and any ending
-  and coat that it names. Its proportions, its ending if none is named, and how far its trim is from
-  its coat are those of its seed's animal, whatever its company.
-- That is the animal in the seed's usual herd, if there's one of its species. Listing just a usual
-  herd's species, in order, gives those very animals.
-- A run that makes a herd and succeeds has saved each one's sheet as a PPM of exactly its pixels. It
-  has also saved a model that's drawn from the seed, the herd and the width alone, so the background
-  has no part in it.
+- A chosen herd has an animal for each entry, in order, with the species, ending and coat that the
+  entry names. Which coat it gets if none is named is only tested.
+- Whatever its company, a chosen animal has the proportions of its seed's animal of that species, and
+  its ending too if none is named. Its trim stays the same number of places round from its coat.
+- A seed's animal of a species is the one in its usual herd, if that has one. Listing just a usual
+  herd's species, in order, gives those very animals. That a run with no list draws this same usual
+  herd is only tested.
+- Unless saving fails, every animal's sheet is saved as a PPM of exactly its pixels, and so is the
+  model. The model is drawn from the seed, the herd and the width alone, so the background has no part
+  in it.
 
-**Where the proofs stop.** They don't say what shape the chalk makes, which colour a stick has, that
-a sheet has six rows, or where a file is saved and what's printed about it. They say nothing about
-the captions, except that those stay out of the frames and footprints, and nothing about
-what migration.ppm shows or how a list or a colour is read. Nor do they say that the program always
-finishes.
+**Where the proofs stop.** They don't cover:
+- How the command line is read and handed on, where a file is saved, what's printed, or the exit code.
+- What shape the chalk makes, which colour a stick has, or how hard each pixel is pressed, such as
+  which are dust.
+- That a sheet has six rows, or anything about its captions except that they stay out of the frames
+  and footprints.
+- What migration.ppm shows.
+- That the program always finishes.
 
 **Checked as the program runs,** which stops if one is false: that an animal's chalk, its eye and its
 footprints fit their cells, that it can afford its next footprint, that a track stays on the
