@@ -34,3 +34,37 @@ None of these breaks a rule.
 5. **Dust is sometimes cut off flat at the side of its cell,** in the first two frames of the opening.
    It reached the last drawable column in 448 frames of the 1,200 herds, 412 of them a unicorn's first,
    as in `997 -a unicorn`. Only dust was there, and the cell's border stayed clear.
+
+## 2027-01-07, of fb5fd24
+**No bug found.** This one looked where the review above didn't.
+
+### What was tried
+- "Byte for byte", against builds from before `--animals` (0b18069) and before `--background`
+  (ecf82d3): 30 seeds from the whole range, each as a usual herd, as a list of its own species with
+  `-b '#33363D'`, and with a random list, at random widths from 60 to 700. Four ran on one core too.
+- Through a caller that isn't committed:
+  - All sixteen endings of 399 seeds, row by row, for the colours of prints and for room to spare.
+    The most footprints was 145, where 240 fit, and only dust came within four pixels of a cell's side.
+  - The plans of 15,000 models of five to seven animals, with extreme proportions. Nothing hid any of
+    an eye, or more than 9 pixels of an animal.
+  - The captions' inks on all 16,777,216 backgrounds. By the program's own measure, none has a
+    contrast under 4 to 1.
+- Seven openings and eight walking loops on c8c4b8, enlarged, and three models of seven, by eye.
+- `+5`, `007`, `-0` and five wrong numbers, which SEED and an entry read alike. Bytes that aren't
+  UTF-8 in a list, a colour and a folder.
+- A save that fails partway exits with 1, keeps the old picture and leaves no stray file. A full
+  standard output says so and exits with 101, with the pictures saved.
+
+### For the owner to decide
+Changing either would change pictures that rule 13 of NOTES.md keeps as they are.
+
+1. **A small piece of trim can go without leaving a print of its colour.** With `1369 -a lion:cat`, row
+   5 says "Gives up its tassel". The tassel was pink, and all ten new prints are blue. NOTES.md and
+   README.md say that lost trim leaves prints of its own colour, with no exception. But the tassel is
+   20 to 27 pixels and a paw print is 22, so this looks like fair rounding. Of 399 seeds, it happened
+   to 1 cat, and to the tassels of 33 mice and 58 pigs. Should the rule say so?
+2. **In a herd of seven, two tracks can run on top of each other.** With
+   `200 -a lion,peacock,horse,stag,elephant,unicorn,camel`, the first two merge in front of the bench,
+   and several of the peacock's prints cover the lion's. NOTES.md lets footprints touch, and each
+   track can still be followed by its colour. Two tracks came within about a print's width, middle to
+   middle, in 362 of 5,000 herds of seven.
