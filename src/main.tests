@@ -1,5 +1,5 @@
 // These tests run the real main on a simulated machine.
-import server/scenarios { CommandResult, main_host, read_file_bytes, run_command }
+import server/scenarios { CommandResult, main_host, read_file_bytes, run_command, start_command }
 import ./picture { hex }
 import ./reader { chalk_in, from_ppm }
 
@@ -280,5 +280,31 @@ test "a wrong colour is refused, with nothing listed or saved, not even a folder
 test "a good colour doesn't get in the way of --choices" with scenarios {
   with_tool(() => {
     expect run_command("--choices -b c8c4b8") == run_command("--choices")
+  })
+}
+
+// Runs a command whose listing nobody reads.
+fn run_unread(arguments: Str) -> CommandResult {
+  tool = start_command(arguments)
+  tool.close_output()
+  exit_code = tool.wait_for_exit(60s) else panic("it doesn't wait for a reader that has gone")
+  CommandResult { exit_code, stderr: tool.stderr() }
+}
+
+test "every picture is saved, though nobody reads the listing" with scenarios {
+  with_tool(() => {
+    expect run_command("2 -w 60 -a horse,lion -o read").exit_code == 0
+    expect run_unread("2 -w 60 -a horse,lion -o unread") == CommandResult { exit_code: 141 }
+    for name in ["horse", "lion", "migration"] {
+      expect read_file_bytes("unread/{name}.ppm") == saved("read/{name}.ppm")
+    }
+  })
+}
+
+test "a picture that can't be saved is reported, though nobody reads the listing" with scenarios {
+  name = each("horse.ppm", "lion.ppm", "migration.ppm")
+  scenarios.run(main, autostart: false, files: [("zoo/{name}/in-the-way", "")], () => {
+    result = run_unread("2 -w 60 -a horse,lion -o zoo")
+    expect result.stderr.contains(name) and result.exit_code == 1
   })
 }
