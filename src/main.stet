@@ -29,6 +29,23 @@ Options is cli.Cli {
   width as "-w --width PIXELS"
 }
 
+// A print can wait forever for its reader, or end the program if that has gone. So nothing is
+// printed, on either stream, until there's nothing left to save.
+claim before io.save(_, _, _) {
+  not (could_end_on_closed_pipe() or Stdout.write_unbuffered called or has_used_stderr())
+}
+
+claim never uses files except [io.make_folders, io.save]
+
+// Nor can a closed standard output keep a message from standard error.
+claim before Log.line(_) { not could_end_on_closed_pipe() }
+
+spec fn could_end_on_closed_pipe() -> Bool {
+  Console.print called or Console.line called or Stdout.write called
+}
+
+spec fn has_used_stderr() -> Bool { Log.line called or Log.record called or Stderr.write called }
+
 fn sheet_name(animal: Animal) -> Text { "{animal.design.species.name}.ppm" }
 
 fn save_pictures(seed: Int, chosen: Choice?, background: Color, folder: Path, width: model.Width) {
