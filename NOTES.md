@@ -27,6 +27,7 @@ These hold for a chosen herd as well as for a seed's usual one, and on any backg
 13. Without `--background`, or with `33363d`, every picture and line is as it was before that option,
     byte for byte.
 14. The background has no effect on the animals, the printed lines or migration.ppm.
+15. Whether anyone reads what's printed has no effect on which pictures are saved.
 
 ## Other rules
 - A sheet's top row is the full-size opening, and the first walking row has already paid for setting
@@ -57,6 +58,8 @@ These hold for a chosen herd as well as for a seed's usual one, and on any backg
   is wrong too, only the list is reported. If `--background` is given twice, only the last is read.
 - Pictures of the same names are replaced, and nothing is removed. So an `--out` folder that's used
   for two seeds may keep sheets from the first, and a new background replaces the sheets on the old.
-- The exit code is 2 for a wrong command line, and 1 if a picture can't be saved.
-- If the listing is piped to a program that stops reading, such as `head`, the run may end there with
-  exit code 141, and the remaining pictures aren't saved.
+- Nothing is printed until the saving is over. That stops at the first picture that can't be saved.
+  Those before it are listed, and it's reported on standard error, even if standard output has closed.
+- The exit code is 2 for a wrong command line, and 1 if a picture can't be saved. Otherwise it's 141,
+  with no message, if the listing's reader had gone when it was written, and 101 if the listing was
+  lost in another way, such as to a full disk.

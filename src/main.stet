@@ -48,43 +48,78 @@ spec fn has_used_stderr() -> Bool { Log.line called or Log.record called or Stde
 
 fn sheet_name(animal: Animal) -> Text { "{animal.design.species.name}.ppm" }
 
-fn save_pictures(seed: Int, chosen: Choice?, background: Color, folder: Path, width: model.Width) {
+// What there is to say of a picture that has been saved.
+data Saved { name: Text, line: Text }
+
+// Stops at the first picture that can't be saved, with those before it in `saved`.
+fn save_pictures(
+  seed: Int,
+  chosen: Choice?,
+  background: Color,
+  folder: Path,
+  width: model.Width,
+  edit saved: List<Saved>,
+) {
   // Every animal's own sheet is saved under its own name, and listed with its own line.
   claim if succeeds {
     every animal in herd.invent(seed, chosen) {
-      any save(_, name, picture, line) returned _ {
-        name == sheet_name(animal)
+      any save(_, entry, picture, _) returned _ {
+        entry.name == sheet_name(animal)
           and picture == sheet.draw(animal, background)
-          and line == arrival_line(animal)
+          and entry.line == arrival_line(animal)
       }
     }
   }
 
   // The background has no part in the model.
   claim if succeeds {
-    any save(_, name, picture, _) returned _ {
-      name == "migration.ppm" and picture == model.draw(seed, herd.invent(seed, chosen), width)
+    any save(_, entry, picture, _) returned _ {
+      entry.name == "migration.ppm"
+        and picture == model.draw(seed, herd.invent(seed, chosen), width)
     }
   }
 
   io.make_folders(folder)
   animals = herd.invent(seed, chosen)
   for animal in animals {
-    save(folder, sheet_name(animal), sheet.draw(animal, background), arrival_line(animal))
+    entry = Saved { name: sheet_name(animal), line: arrival_line(animal) }
+    save(folder, entry, sheet.draw(animal, background), edit saved)
   }
 
-  migration = model.draw(seed, animals, width)
-  save(folder, "migration.ppm", migration, "The whole migration, as an architect's model")
+  entry = Saved { name: "migration.ppm", line: "The whole migration, as an architect's model" }
+  save(folder, entry, model.draw(seed, animals, width), edit saved)
 }
 
-// Prints the picture's line once it's saved.
-fn save(folder: Path, name: Str, picture: Picture, line: Str) {
+// Adds the picture's entry once it's saved.
+fn save(folder: Path, entry: Saved, picture: Picture, edit saved: List<Saved>) {
   claim before io.save(_, file, _) { file == picture.ppm() }
-  claim before Console.print(_) { io.save returned _ }
+  claim saved == if succeeds { old saved + [entry] } else { old saved }
   claim if succeeds { io.save returned _ }
 
-  io.save("{folder}/{name}", picture.ppm())
-  Console.print("{name.pad_end(17)}{line}")
+  io.save("{folder}/{entry.name}", picture.ppm())
+  saved.push(entry)
+}
+
+// Says how the saving went, and returns the exit code.
+fn report(saved: [Saved], failure: io.Error?) -> u8 {
+  claim if failure is not none { result == 1 and Log.line called }
+
+  // Unlike Console.print, this returns if the reader has gone.
+  var lost_listing: system.FsError? = none
+  io.write_stdout(listing(saved)) catch e { lost_listing = e.reason }
+
+  if failure is some(e) { return io.report(1, "chalk-animals: {e}") }
+
+  // These are the codes that Stet exits with when a print fails, as that of --choices can.
+  match lost_listing {
+    none => 0
+    some(:closed) => 141
+    some(_) => io.report(101, "The program couldn't write its standard output.")
+  }
+}
+
+fn listing(saved: [Saved]) -> Text {
+  saved.map(entry => "{entry.name.pad_end(17)}{entry.line}\n").join("")
 }
 
 fn arrival_line(animal: Animal) -> Text {
@@ -121,9 +156,10 @@ fn main() -> u8 {
   // Each seed has a folder of its own, so that two herds don't get mixed up.
   name = if chosen is none { "{seed}" } else { "{seed}-chosen" }
   folder: Path = options.out?.path() else "herd/{name}"
-  save_pictures(seed, chosen, background, folder, options.width) catch e {
-    return io.report(1, "chalk-animals: {e}")
+  var saved = List<Saved>()
+  save_pictures(seed, chosen, background, folder, options.width, edit saved) catch e {
+    return report(saved, failure: e)
   }
 
-  0
+  report(saved, failure: none)
 }
