@@ -308,3 +308,51 @@ test "a picture that can't be saved is reported, though nobody reads the listing
     expect result.stderr.contains(name) and result.exit_code == 1
   })
 }
+
+fn warnings_of(names: [Text]) -> Text {
+  advice = "the animal is hard to see on this background. Try another background or coat"
+  names.map(name => "chalk-animals: {name}: {advice}\n").join("")
+}
+
+test "a sheet whose animal is hard to see gets a warning, and the rest is as usual" with scenarios {
+  with_tool(() => {
+    (herd_wanted, background, warned) = each(
+      ("-a camel", "ffffff", "camel.ppm"),
+      ("", "ffffff", "camel.ppm"),
+      ("", "c8c4b8", ""),
+      ("-a camel", "6fe3cf", "camel.ppm"),
+      ("-a camel", "e3e3e3", "camel.ppm"),
+      ("-a camel", "e2e2e2", ""),
+      ("-a lion,horse:yellow,camel", "f5dc70", "horse.ppm"),
+    )
+    usual = run_command("2 --width 60 {herd_wanted}")
+    expect usual.exit_code == 0 and usual.stderr == ""
+    expect run_command("2 --width 60 {herd_wanted} -b {background}")
+      == CommandResult { ..usual, stderr: warnings_of(warned.words().map(name => copy name)) }
+  })
+}
+
+test "when a save fails, just the sheets before it are listed and warned of" with scenarios {
+  camel = "camel.ppm        Camel, levelled. Now a sheep, near enough, with 905 of 2741 pixels left after 54 footprints\n"
+  horse = "horse.ppm        Horse, revised. Now a dachshund, broadly, with 863 of 2535 pixels left after 58 footprints\n"
+  warning = warnings_of(["camel.ppm"])
+  (options, blocked, stdout, warnings) = each(
+    ("-a horse,lion,stag", "lion.ppm", copy horse, ""),
+    ("-a camel,lion -b ffffff", "lion.ppm", copy camel, copy warning),
+    ("-a camel -b ffffff", "migration.ppm", copy camel, copy warning),
+    ("-a horse,camel -b ffffff", "camel.ppm", copy horse, ""),
+    ("-a lion,camel -b ffffff", "lion.ppm", "", ""),
+  )
+  scenarios.run(main, autostart: false, files: [("zoo/{blocked}/kept.txt", "in the way\n")], () => {
+    stderr = "{warnings}chalk-animals: \"zoo/{blocked}\": it's a folder\n"
+    expect run_command("2 --width 60 --out zoo {options}")
+      == CommandResult { exit_code: 1, stdout, stderr }
+  })
+}
+
+test "a warning is given, though nobody reads the listing" with scenarios {
+  with_tool(() => {
+    expect run_unread("2 -w 60 -a lion,camel -b ffffff")
+      == CommandResult { exit_code: 141, stderr: warnings_of(["camel.ppm"]) }
+  })
+}

@@ -39,3 +39,10 @@ grep -q lion.ppm errors
 exits_with 101 1 --width 300 --out lost >&- 2> errors
 grep -q "standard output" errors
 diff -r whole lost
+
+# A warning that nobody reads changes nothing.
+"$PROGRAM" 2 --width 60 -a camel,lion -b ffffff --out warned > listing 2> errors
+grep -q camel.ppm errors
+exits_with 0 2 --width 60 -a camel,lion -b ffffff --out unwarned > again 2>&4
+diff listing again
+diff -r warned unwarned
