@@ -1,7 +1,9 @@
 // These tests run the real main on a simulated machine.
+import codec
 import server/scenarios { CommandResult, main_host, read_file_bytes, run_command, start_command }
 import ./picture { hex }
 import ./reader { chalk_in, from_ppm }
+import ./sprite { Mark, Stick }
 
 fn with_tool(scene: fn()) {
   scenarios.run(main, autostart: false, files: [("taken", "")], scene)
@@ -354,5 +356,70 @@ test "a warning is given, though nobody reads the listing" with scenarios {
   with_tool(() => {
     expect run_unread("2 -w 60 -a lion,camel -b ffffff")
       == CommandResult { exit_code: 141, stderr: warnings_of(["camel.ppm"]) }
+  })
+}
+
+// The rule for a warning, as a reader of the saved file would apply it.
+fn deserves_warning(file: [u8], background: Color) -> Bool {
+  page = from_ppm(file)
+  for row in 1..6 {
+    for column in 0..12 {
+      animal = chalk_in(page, row, column, background: background).values()
+      gaps = animal.map(
+        color => max(
+          (Int(color.red) - background.red).abs(),
+          max(
+            (Int(color.green) - background.green).abs(),
+            (Int(color.blue) - background.blue).abs(),
+          ),
+        )
+      )
+
+      if gaps.count(gap => gap <= 16) > animal.size / 4 { return true }
+    }
+  }
+
+  false
+}
+
+// Returns the sheets that were warned of.
+fn check_warnings(herd_wanted: Str, background: Color) -> List<Text> {
+  digits = codec.hex([background.red, background.green, background.blue])
+  result = run_command("{herd_wanted} -w 60 -o zoo -b {digits}")
+  listed = result.stdout.lines().map(line => copy line.cut(' ').0)
+  sheets = listed.filter(name => name != "migration.ppm")
+  deserving = sheets.filter(name => deserves_warning(saved("zoo/{name}"), background))
+  expect result.exit_code == 0 and result.stderr == warnings_of(deserving)
+  deserving
+}
+
+test "several sheets are warned of in the listing's order" with scenarios {
+  with_tool(() => {
+    // This is the colour of the lion's mane, and of the horse's coat.
+    expect check_warnings("2 -a lion,camel,horse", hex(0xffa04a)) == ["lion.ppm", "horse.ppm"]
+  })
+}
+
+type Offset = Int where -30 <= it <= 30
+
+fn offset_by(level: u8, offset: Offset) -> u8 { u8((Int(level) + offset).clamp(0, 255)) }
+
+// Few colours are near an animal's chalk, so the background is drawn from around one of its sticks.
+test "any saved sheet is warned of if, and only if, its animal is hard to see" (
+  seed: Int,
+  stick: Stick,
+  offsets: [Offset; 3],
+) with scenarios {
+  set_time_limit(120s)
+  design = herd.designs(seed)[0]
+  chalk = design.palette.color(Mark { stick, pressure: :hard }, usual_background)
+  background = Color {
+    red: offset_by(chalk.red, offsets[0]),
+    green: offset_by(chalk.green, offsets[1]),
+    blue: offset_by(chalk.blue, offsets[2]),
+  }
+
+  with_tool(() => {
+    _ = check_warnings("{seed} -a {design.species.name}", background)
   })
 }
