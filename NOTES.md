@@ -1,9 +1,7 @@
 # Notes
 
 ## Open questions
-- Is one level of blue an acceptable price for a background that matches some chalk? The ticket wants
-  the background exact and solid chalk unchanged, but on `ffffff` that would erase the white of every
-  eye, against rules 1, 3 and 4. So just the chalk that would vanish moves, as "Other rules" says.
+None.
 
 ## Rules that must always hold
 These hold for a chosen herd as well as for a seed's usual one, and on any background.
@@ -26,8 +24,11 @@ These hold for a chosen herd as well as for a seed's usual one, and on any backg
 12. A sheet's background is exactly the colour that was asked for, and no chalk has that colour.
 13. Without `--background`, or with `33363d`, every picture and line is as it was before that option,
     byte for byte.
-14. The background has no effect on the animals, the printed lines or migration.ppm.
+14. The background has no effect on the animals, the listing or migration.ppm.
 15. Whether anyone reads what's printed has no effect on which pictures are saved.
+16. A saved sheet is warned of if, and only if, more than a quarter of the animal's pixels in some
+    frame of its five walking rows have a red, green and blue that are each within 16 levels of the
+    background's. A warning changes neither what's saved and listed nor the exit code.
 
 ## Other rules
 - A sheet's top row is the full-size opening, and the first walking row has already paid for setting
@@ -60,6 +61,8 @@ These hold for a chosen herd as well as for a seed's usual one, and on any backg
   for two seeds may keep sheets from the first, and a new background replaces the sheets on the old.
 - Nothing is printed until the saving is over. That stops at the first picture that can't be saved.
   Those before it are listed, and it's reported on standard error, even if standard output has closed.
+- Warnings come after the listing, and before the report of a picture that can't be saved. They name a
+  sheet as the listing does, without its folder, and are given even if standard output has closed.
 - The exit code is 2 for a wrong command line, and 1 if a picture can't be saved. Otherwise it's 141,
   with no message, if the listing's reader had gone when it was written, and 101 if the listing was
   lost in another way, such as to a full disk.

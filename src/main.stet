@@ -10,6 +10,7 @@ import ./model
 import ./palette { usual_background }
 import ./picture { Color, Picture }
 import ./sheet
+import ./visibility { is_hard_to_see }
 
 // Invents a herd of chalk animals, and saves a sheet for each and a picture of their migration.
 data Options {
@@ -39,6 +40,7 @@ claim never uses files except [io.make_folders, io.save]
 
 // Nor can a closed standard output keep a message from standard error.
 claim before Log.line(_) { not could_end_on_closed_pipe() }
+claim before Stderr.write(_) { not could_end_on_closed_pipe() }
 
 spec fn could_end_on_closed_pipe() -> Bool {
   Console.print called or Console.line called or Stdout.write called
@@ -49,7 +51,7 @@ spec fn has_used_stderr() -> Bool { Log.line called or Log.record called or Stde
 fn sheet_name(animal: Animal) -> Text { "{animal.design.species.name}.ppm" }
 
 // What there is to say of a picture that has been saved.
-data Saved { name: Text, line: Text }
+data Saved { name: Text, line: Text, needs_warning: Bool = false }
 
 // Stops at the first picture that can't be saved, with those before it in `saved`.
 fn save_pictures(
@@ -82,8 +84,10 @@ fn save_pictures(
   io.make_folders(folder)
   animals = herd.invent(seed, chosen)
   for animal in animals {
-    entry = Saved { name: sheet_name(animal), line: arrival_line(animal) }
-    save(folder, entry, sheet.draw(animal, background), edit saved)
+    picture = sheet.draw(animal, background)
+    needs_warning = is_hard_to_see(picture, background)
+    entry = Saved { name: sheet_name(animal), line: arrival_line(animal), needs_warning }
+    save(folder, entry, picture, edit saved)
   }
 
   entry = Saved { name: "migration.ppm", line: "The whole migration, as an architect's model" }
@@ -108,6 +112,10 @@ fn report(saved: [Saved], failure: io.Error?) -> u8 {
   var lost_listing: system.FsError? = none
   io.write_stdout(listing(saved)) catch e { lost_listing = e.reason }
 
+  for entry in saved {
+    if entry.needs_warning { warn_of(entry.name) }
+  }
+
   if failure is some(e) { return io.report(1, "chalk-animals: {e}") }
 
   // These are the codes that Stet exits with when a print fails, as that of --choices can.
@@ -120,6 +128,11 @@ fn report(saved: [Saved], failure: io.Error?) -> u8 {
 
 fn listing(saved: [Saved]) -> Text {
   saved.map(entry => "{entry.name.pad_end(17)}{entry.line}\n").join("")
+}
+
+fn warn_of(name: Str) {
+  advice = "Try another background or coat"
+  io.print_error("chalk-animals: {name}: the animal is hard to see on this background. {advice}")
 }
 
 fn arrival_line(animal: Animal) -> Text {
