@@ -81,9 +81,24 @@ fn save_pictures(
     }
   }
 
+  // Even if a save fails, `saved` ends up with just the pictures that were saved.
+  proved require saved.is_empty()
+  claim every save(_, entry, _, _) returned _ { saved.has(entry) }
+  claim every entry in saved { save(_, entry, _, _) returned _ }
+  claim if succeeds { io.save never failed }
+
+  // A picture needs a warning just if it's a sheet whose own pixels are hard to see.
+  claim before save(_, entry, picture, _) {
+    entry.needs_warning == (entry.name != "migration.ppm" and is_hard_to_see(picture, background))
+  }
+
   io.make_folders(folder)
   animals = herd.invent(seed, chosen)
   for animal in animals {
+    invariant io.save never failed
+    invariant every save(_, done, _, _) returned _ { saved.has(done) }
+    invariant every done in saved { save(_, done, _, _) returned _ }
+
     picture = sheet.draw(animal, background)
     needs_warning = is_hard_to_see(picture, background)
     entry = Saved { name: sheet_name(animal), line: arrival_line(animal), needs_warning }
@@ -98,7 +113,7 @@ fn save_pictures(
 fn save(folder: Path, entry: Saved, picture: Picture, edit saved: List<Saved>) {
   claim before io.save(_, file, _) { file == picture.ppm() }
   claim saved == if succeeds { old saved + [entry] } else { old saved }
-  claim if succeeds { io.save returned _ }
+  claim if succeeds { io.save returned _ and io.save never failed }
 
   io.save("{folder}/{entry.name}", picture.ppm())
   saved.push(entry)
@@ -106,6 +121,11 @@ fn save(folder: Path, entry: Saved, picture: Picture, edit saved: List<Saved>) {
 
 // Says how the saving went, and returns the exit code.
 fn report(saved: [Saved], failure: io.Error?) -> u8 {
+  claim before warn_of(name) {
+    any entry in saved { entry.name == name and entry.needs_warning }
+  }
+
+  claim every entry in saved { not entry.needs_warning or warn_of(entry.name) called }
   claim if failure is not none { result == 1 and Log.line called }
 
   // Unlike Console.print, this returns if the reader has gone.
@@ -149,6 +169,18 @@ fn background_from(given: cli.AnyText?) -> Color {
 }
 
 fn main() -> u8 {
+  // A picture is warned of if, and only if, it was saved and needs a warning.
+  claim before warn_of(name) {
+    any save(_, entry, _, _) returned _ { entry.name == name and entry.needs_warning }
+  }
+
+  claim after save(_, entry, _, _) returned _ {
+    not entry.needs_warning or warn_of(entry.name) called
+  }
+
+  // A save that fails is reported.
+  claim io.save never failed or (result == 1 and Log.line called)
+
   options = cli.read<Options>("chalk-animals") catch e { return cli.report(e) }
   chosen = options.animals.map(list => Choice.parse(list)) catch refusal {
     return io.report(2, "chalk-animals: --animals: {system.unquoted_line(refusal.message)}")

@@ -1,7 +1,8 @@
 // Whether a finished sheet's animal can be made out against its background.
 import ./animal { frames_per_stage }
+import ./palette { Palette, usual_background }
 import ./picture { Color, Picture }
-import ./sprite { cell_height, cell_width }
+import ./sprite { Mark, cell_height, cell_width }
 
 // Chalk is hard to see if its red, green and blue are each this close to the background's.
 const close_levels = 16
@@ -10,6 +11,13 @@ fn blends_in(chalk: Color, background: Color) -> Bool {
   (Int(chalk.red) - background.red).abs() <= close_levels
     and (Int(chalk.green) - background.green).abs() <= close_levels
     and (Int(chalk.blue) - background.blue).abs() <= close_levels
+}
+
+// No chalk at all blends in with the usual background, so that never warns.
+claim every palette: Palette {
+  every mark: Mark {
+    not blends_in(palette.color(mark, usual_background), usual_background)
+  }
 }
 
 // Whether more than a quarter of the animal's pixels in this cell blend in.
