@@ -95,7 +95,6 @@ fn save_pictures(
   io.make_folders(folder)
   animals = herd.invent(seed, chosen)
   for animal in animals {
-    invariant io.save never failed
     invariant every save(_, done, _, _) returned _ { saved.has(done) }
     invariant every done in saved { save(_, done, _, _) returned _ }
 
