@@ -46,7 +46,10 @@ These hold for a chosen herd as well as for a seed's usual one, and on any backg
 - A wrong list is refused before anything is printed or saved, even beside `--choices`. Only its
   first mistake is reported. If `--animals` is given twice, the last counts, as with other options.
 - A footprint has the shape of the feet that the animal is wearing down to, so a giraffe's track
-  turns from hooves to webs. Trim that's given up, such as a mane, leaves prints of its own colour.
+  turns from hooves to webs.
+- A row adds prints of the trim's colour if, and only if, it has lost at least one print's worth of
+  trim, as README.md measures it. They come before the row's prints of the coat's colour, of which
+  there's always at least one, and never use more chalk than the trim that was lost.
 - A drawing that's lying flat looks smaller, and the rest of its chalk lies around it as faint dust.
   The dust counts as part of the animal.
 - The background shows through 86% of dust, 60% of faint chalk, 42% of light and 24% of firm, which

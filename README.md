@@ -70,6 +70,18 @@ right, and stand on row 91 of a cell.
 
 Count the pixels of any frame, add those of the footprints beside it, and you get the same number.
 
+Footprints are the colour of the coat, or of the trim, which is the second colour that manes and spots
+have. A row adds prints of the trim's colour if, and only if, it has lost at least one print's worth of
+trim:
+- What's lost is the pixels of trim in the last frame of the row above, less those that this row's
+  animal would have if it stood still, which is a pose that the sheet doesn't show. So trim that
+  shrinks with the animal counts as lost, and new trim, such as a cat's stripes, counts against that.
+- A print has the shape of this row's feet. It's 19 pixels for webs, 22 for paws, 26 for stumps such as
+  an elephant's, and 34 for hooves.
+
+So a mane leaves many prints, and a tassel may leave none. With `1369 -a lion:cat`, row 5 loses 21
+pixels of trim, and all its new prints are the colour of the coat.
+
 **migration.ppm** is the architect's model. Each track has every one of that animal's footprints. It
 runs from a pencil outline of the original drawing, past the animal as it set off, to a labelled
 arrival under the bench. The arrivals stand from left to right in the order that they're listed. In a
@@ -121,7 +133,8 @@ to fail these.
   their numbers are those of the pixels beside them. This is read from the sheets of all sixteen
   fates, and of generated seeds.
 - No frame leaves off a thin part, such as a whisker or a tail. This is tried on generated animals.
-- Lost trim leaves prints of its own colour, and prints have the shape of the feet.
+- Lost trim leaves prints of its own colour just when "The pictures" says. This is tried on every row of
+  all sixteen endings, and on generated animals. Prints have the shape of the feet.
 - The files have the right names, and the pixels that the listing says they have. One that can't be
   saved is reported.
 - In the finished model, every animal has its own track that ends under the bench, and an arrival

@@ -87,7 +87,7 @@ fn Stage.next(self, caption: Str, hand: Hand, anatomy: Anatomy, scale: F32) -> S
   needed = standing.area()
   var ledger = @ledger
 
-  // Trim that has gone, such as a mane, is left on the pavement in its own colour.
+  // Trim that has gone, such as a mane, is left in its own colour if it makes a whole print.
   in_trim = Footprint.of(anatomy.feet, :trim)
   lost_trim = trim_in(@frames[frames_per_stage - 1]) - trim_in(standing.draw(needed))
   if lost_trim >= in_trim.pixels.size { ledger.walk(in_trim, max(needed, ledger.left - lost_trim)) }

@@ -1,5 +1,8 @@
 import random
-import ./sprite { Spot }
+import ./anatomy { Feet }
+import ./choice { Choice }
+import ./herd
+import ./sprite { Spot, Stick }
 
 fn invented(species: Species, fate: Fate, seed: Int) -> Animal {
   var rng = random.new(seed)
@@ -41,10 +44,14 @@ test "a giraffe's track turns from hooves to webs" {
   expect footprints.last()?.pixels == Footprint.of(:webs, :coat).pixels
 }
 
+fn anatomy_in(fate: Fate, row: Int) -> Anatomy {
+  if row < 2 { fate.whole } else { fate.sacrifices[row - 2].after }
+}
+
 // What a frame is meant to be a picture of.
 fn figure_for(design: Design, row: Int, column: Int) -> Figure {
   Design { fate, hand, .. } = design
-  anatomy = if row < 2 { fate.whole } else { fate.sacrifices[row - 2].after }
+  anatomy = anatomy_in(fate, row)
   scale = hand.scale_for(fate.whole) * (1 - wear * F32(row))
   if row > 0 {
     return hand.figure(anatomy, scale, Pose { stride: F32(column) / 12 })
@@ -84,4 +91,61 @@ test "no frame of a lion leaves a part of it off" { check_has_every_part(9, :lio
 test "and nor does a frame of any animal" (seed: Int, species: Species) {
   set_time_limit(120s)
   check_has_every_part(seed, species)
+}
+
+// These are README.md's numbers.
+table print_size(feet: Feet) -> Int {
+  :webs   => 19
+  :paws   => 22
+  :stumps => 26
+  :hooves => 34
+}
+
+// How many more pixels of trim the row above ends with than this row's animal has, standing still.
+fn trim_lost(walker: Animal, row: Int) -> Int {
+  Design { fate, hand, .. } = walker.design
+  scale = hand.scale_for(fate.whole) * (1 - wear * F32(row))
+  standing = hand.figure(anatomy_in(fate, row), scale, Pose {})
+  (before, after) = (walker.stages[row - 1].frames[11], standing.draw(standing.area()))
+  before.grains.count(grain => grain.mark.stick == :trim)
+    - after.grains.count(grain => grain.mark.stick == :trim)
+}
+
+fn new_prints(walker: Animal, row: Int) -> List<Stick> {
+  earlier = walker.stages[row - 1].ledger.footprints.size
+  walker.stages[row].ledger.footprints[earlier..].map(footprint => footprint.stick)
+}
+
+fn check_trim_prints(walker: Animal) {
+  for row in 1..6 {
+    (lost, size) = (trim_lost(walker, row), print_size(anatomy_in(walker.design.fate, row).feet))
+    prints = new_prints(walker, row)
+    in_trim = prints.count(stick => stick == :trim)
+    expect (in_trim > 0) == (lost >= size)
+    expect in_trim * size <= max(lost, 0)
+    expect in_trim < prints.size and prints[in_trim..].all(stick => stick == :coat)
+  }
+}
+
+test "in all sixteen endings, trim leaves prints just when a whole print's worth has gone" {
+  expect Species.all.sum(species => species.fates().size) == 16
+  (species, seed) = (each(Species.all), each(1, 2, 3))
+  for fate in species.fates() { check_trim_prints(invented(species, fate, seed)) }
+}
+
+test "and so it does by any hand" (seed: Int, species: Species) {
+  set_time_limit(120s)
+  for fate in species.fates() { check_trim_prints(invented(species, fate, seed)) }
+}
+
+test "a tassel that's one pixel short of a print leaves none" {
+  cat = herd.invent(1369, Choice.parse("lion:cat"))[0]
+  expect cat.stages[4].caption == "Gives up its tassel" and trim_lost(cat, 4) == 21
+  expect new_prints(cat, 4) == List.filled(10, Stick.coat)
+}
+
+test "exactly a print's worth of trim leaves one" {
+  goat = herd.invent(0, Choice.parse("giraffe:goat"))[0]
+  expect trim_lost(goat, 4) == print_size(:hooves)
+  expect new_prints(goat, 4).count(stick => stick == :trim) == 1
 }

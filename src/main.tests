@@ -158,6 +158,17 @@ test "a herd may be one animal, with its ending and coat named" with scenarios {
   })
 }
 
+test "a cat whose tassel leaves no print is listed like any other" with scenarios {
+  with_tool(() => {
+    listing = """
+      lion.ppm         Lion, domestic scale. Now somebody's cat, with 878 of 2638 pixels left after 80 footprints
+      migration.ppm    The whole migration, as an architect's model
+      """
+
+    expect run_command("1369 --width 60 -a lion:cat") == CommandResult { stdout: "{listing}\n" }
+  })
+}
+
 test "a herd may be seven animals, from several seeds" with scenarios {
   with_tool(() => {
     listing = """
