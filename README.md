@@ -18,6 +18,9 @@ It takes a few seconds, and lists what it saves:
 The seed chooses among ten species and sixteen ways of wearing out, and also the colours, the
 child's sense of proportion and the routes.
 
+`-w` or `--width` sets the width of migration.ppm, from 60 to 6000 pixels. It's 2100 unless you choose.
+Its labels need a width of about 900 to be read.
+
 ## Choosing the herd
     tmp/chalk-animals 2 --animals giraffe:duck:yellow,horse,lion:41   # saves in herd/2-chosen/
     tmp/chalk-animals --choices                                       # lists the words
@@ -38,6 +41,11 @@ decides the routes.
 No two animals share a species or a coat. Named coats are given out first. Then, in the list's order,
 the others keep their own if it's free, and any that are left take the next free one in the order of
 `--choices`. So name a coat if it mustn't change when the herd does.
+
+Every list for a SEED saves in the same folder, so a second list replaces the first one's pictures of
+the same names, without asking, and leaves the others. After `2 -a horse:goose,lion` and then
+`2 -a horse:41,stag`, the goose is gone, and lion.ppm sits beside a model that has no lion. To keep
+both, give each list its own folder with `--out`.
 
 A wrong list exits with 2, says what's wrong, and saves nothing.
 

@@ -199,6 +199,18 @@ test "only the chosen sheets and their model are saved, in a folder of their own
   })
 }
 
+test "a second list replaces the first one's pictures of the same names, and removes none"
+    with scenarios {
+  with_tool(() => {
+    names = ["horse", "lion", "migration"]
+    expect run_command("2 -w 60 -a horse:goose,lion").exit_code == 0
+    first = names.map(name => saved("herd/2-chosen/{name}.ppm"))
+    expect run_command("2 -w 60 -a horse:41,stag").exit_code == 0
+    second = names.map(name => saved("herd/2-chosen/{name}.ppm"))
+    expect second[0] != first[0] and second[1] == first[1] and second[2] != first[2]
+  })
+}
+
 test "a sheet is the same in any herd, whether its coat was named or all that was free"
     with scenarios {
   with_tool(() => {
