@@ -8,12 +8,14 @@ ears, then its trunk, and continues as a serviceable pig.
     tmp/chalk-animals 2                              # saves the pictures in herd/2/
     tmp/chalk-animals 17 --out tmp/zoo --width 900   # another folder, and a smaller model
 
-It takes a few seconds, and lists what it saves:
+It takes a few seconds, and then lists what it saved:
 
     camel.ppm        Camel, levelled. Now a sheep, near enough, with 905 of 2741 pixels left after 54 footprints
     horse.ppm        Horse, revised. Now a dachshund, broadly, with 863 of 2535 pixels left after 58 footprints
     ...
     migration.ppm    The whole migration, as an architect's model
+
+Every picture is saved before anything is printed, so it's safe to pipe the listing to `head` or `grep`.
 
 The seed chooses among ten species and sixteen ways of wearing out, and also the colours, the
 child's sense of proportion and the routes.
@@ -62,6 +64,18 @@ nor does the folder, so use `--out` to keep sheets on two backgrounds.
 Chalk that would be exactly the background's colour is moved by one level of blue. So a white sheep
 on `ffffff` is `fffffe`, which you can't see on the sheet, but is all there when it's cut out. Cut
 out only the exact colour, with no tolerance.
+
+An animal can be hard to see on a background that's close to its chalk, so there's a warning for that:
+
+    chalk-animals: camel.ppm: the animal is hard to see on this background. Try another background or coat
+
+- One of an animal's pixels is hard to see if, as saved, its red, green and blue are each within 16
+  levels of the background's. Exactly 16 counts.
+- A sheet gets a warning if, in any frame of its five walking rows, more than a quarter of the animal's
+  pixels are hard to see. The top row, footprints and captions don't count. So a smaller part, such as a
+  white horn, can still be lost without a warning.
+- There's one line on standard error for each such sheet that was saved, in the listing's order. It
+  changes neither what's saved and listed nor the exit code. The usual background never warns.
 
 A wrong colour exits with 2, says what's wanted, and saves nothing.
 
@@ -122,8 +136,18 @@ background:
   model. The model is drawn from the seed, the herd and the width alone, so the background has no part
   in it.
 
+**Proved,** of every run:
+- Nothing is printed, on standard output or standard error, until the last save is over.
+- A picture that can't be saved makes the run write a line to standard error and exit with 1. No message
+  comes after a kind of print that a closed pipe would end.
+- A sheet is warned of if, and only if, it was saved and the check of its own pixels finds it hard to
+  see. That this check follows the rule above is only tested.
+- No chalk, in any palette and at any pressure, is close enough to the usual background for that check
+  to count it as hard to see.
+
 **Where the proofs stop.** They don't cover:
-- How the command line is read and handed on, where a file is saved, what's printed, or the exit code.
+- How the command line is read and handed on, where a file is saved, the words and order of what's
+  printed, or any other exit code.
 - What shape the chalk makes, which colour a stick has, or how hard each pixel is pressed, such as
   which are dust.
 - That a sheet has six rows, or anything about its captions except that they stay out of the frames
@@ -153,7 +177,11 @@ to fail these.
   animals are tested to fit their boxes, and generated routes to keep the boxes apart.
 - A list is read as it's written, and a wrong one is refused with nothing saved.
 - A colour is read as it's written and reaches every sheet, and a wrong one is refused with nothing
-  saved. It changes no file's name and no printed line.
+  saved. It changes no file's name and no line of the listing.
+- Warnings follow the rule, one to a sheet and in order. This is tried on made-up sheets at the rule's
+  edges, and read from the saved files of generated seeds and backgrounds.
+- With `head`, `grep -q` or a pipe that has already closed, the pictures are the same bytes. A warning
+  and a failed save still reach standard error when standard output has closed.
 - A caption's inks have a contrast of at least 4 to 1 with the background. This is tried on every grey
   and on 140,000 other colours.
 - An animal that loses its coat takes the right one in its place, and the animals that aren't in a
