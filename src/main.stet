@@ -150,6 +150,8 @@ fn listing(saved: [Saved]) -> Text {
 }
 
 fn warn_of(name: Str) {
+  claim Stderr.write called
+
   advice = "Try another background or coat"
   io.print_error("chalk-animals: {name}: the animal is hard to see on this background. {advice}")
 }
