@@ -28,6 +28,23 @@ test "it saves and lists a sheet for each animal, and then the migration" with s
   })
 }
 
+test "a seed may be negative" with scenarios {
+  with_tool(() => {
+    listing = """
+      giraffe.ppm      Giraffe, amended. Now a plausible goat, with 590 of 1338 pixels left after 22 footprints
+      horse.ppm        Horse, revised. Now a dachshund, broadly, with 785 of 2177 pixels left after 48 footprints
+      crocodile.ppm    Crocodile, simplified. Now a newt, technically, with 397 of 1364 pixels left after 46 footprints
+      stegosaurus.ppm  Stegosaurus, modernised. Now a competent tortoise, with 817 of 2403 pixels left after 61 footprints
+      elephant.ppm     Elephant, abridged. Now a serviceable pig, with 1121 of 2959 pixels left after 63 footprints
+      camel.ppm        Camel, levelled. Now a sheep, near enough, with 880 of 2614 pixels left after 51 footprints
+      stag.ppm         Stag, reduced. Now an adequate rabbit, with 761 of 1855 pixels left after 41 footprints
+      migration.ppm    The whole migration, as an architect's model
+      """
+
+    expect run_command("-7 --width 60") == CommandResult { stdout: "{listing}\n" }
+  })
+}
+
 fn saved(path: Str) -> List<u8> {
   read_file_bytes(path) else panic("a listed picture is missing")
 }
@@ -86,8 +103,9 @@ test "a picture that can't be saved is reported, and isn't listed" with scenario
 
 test "a folder that can't be made is reported" with scenarios {
   with_tool(() => {
-    result = run_command("1 --out taken")
-    expect result.exit_code == 1 and result.stderr.starts_with("chalk-animals: \"taken\"")
+    result = run_command("{each("1", "2 -w 60 -a horse")} --out taken")
+    expect result.exit_code == 1 and result.stdout == ""
+    expect result.stderr.starts_with("chalk-animals: \"taken\"")
   })
 }
 
@@ -100,8 +118,9 @@ test "a seed has to be given, and has to be a whole number" with scenarios {
 
 test "a width that's out of range is refused" with scenarios {
   with_tool(() => {
-    result = run_command("1 --width {each(59, 6001, -5)}")
-    expect result.exit_code == 2 and result.stderr.contains("--width")
+    result = run_command("{each(1, 2)} --width {each(59, 6001, -5)}")
+    expect result.exit_code == 2 and result.stdout == ""
+    expect result.stderr.contains("--width") and result.stderr.contains("6000")
   })
 }
 
@@ -188,6 +207,32 @@ test "a herd may be seven animals, from several seeds" with scenarios {
   })
 }
 
+test "the herd's seed and an entry's may be at the ends of their range" with scenarios {
+  with_tool(() => {
+    listing = """
+      stegosaurus.ppm  Stegosaurus, modernised. Now a competent tortoise, with 883 of 2599 pixels left after 66 footprints
+      crocodile.ppm    Crocodile, simplified. Now a newt, technically, with 467 of 1708 pixels left after 59 footprints
+      migration.ppm    The whole migration, as an architect's model
+      """
+
+    expect run_command(
+      "-9223372036854775808 -w 60 -a stegosaurus,crocodile:newt:9223372036854775807"
+    ) == CommandResult { stdout: "{listing}\n" }
+  })
+}
+
+test "of two lists, only the last is read" with scenarios {
+  with_tool(() => {
+    listing = """
+      stag.ppm         Stag, reduced. Now an adequate rabbit, with 806 of 1956 pixels left after 43 footprints
+      migration.ppm    The whole migration, as an architect's model
+      """
+
+    expect run_command("2 -w 60 -a zebra --animals stag:+007")
+      == CommandResult { stdout: "{listing}\n" }
+  })
+}
+
 test "only the chosen sheets and their model are saved, in a folder of their own" with scenarios {
   with_tool(() => {
     expect run_command("-2 --width 150 --animals lion,stag:5").exit_code == 0
@@ -250,8 +295,8 @@ test "a wrong list is refused, with nothing listed or saved, not even a folder" 
 
 test "a list needs SEED, even if every entry has a seed of its own" with scenarios {
   with_tool(() => {
-    result = run_command("--animals lion:41")
-    expect result.exit_code == 2 and result.stderr.contains("SEED")
+    result = run_command("{each("--animals", "-a")} lion:41")
+    expect result.exit_code == 2 and result.stdout == "" and result.stderr.contains("SEED")
   })
 }
 
@@ -299,6 +344,14 @@ test "a wrong colour is refused, with nothing listed or saved, not even a folder
     expect result.stderr.contains("\"{given}\"")
       and result.stderr.contains("six hexadecimal digits")
     expect files_and_folders() == before
+  })
+}
+
+test "if the list and the colour are both wrong, only the list is reported" with scenarios {
+  with_tool(() => {
+    result = run_command("2 -b concrete -a horse:zebra")
+    expect result.exit_code == 2 and result.stdout == ""
+    expect result.stderr.contains("zebra") and not result.stderr.contains("concrete")
   })
 }
 
@@ -360,6 +413,7 @@ test "a sheet whose animal is hard to see gets a warning, and the rest is as usu
 test "when a save fails, just the sheets before it are listed and warned of" with scenarios {
   camel = "camel.ppm        Camel, levelled. Now a sheep, near enough, with 905 of 2741 pixels left after 54 footprints\n"
   horse = "horse.ppm        Horse, revised. Now a dachshund, broadly, with 863 of 2535 pixels left after 58 footprints\n"
+  lion = "lion.ppm         Lion, not to scale. Now a confident mouse, with 720 of 3052 pixels left after 106 footprints\n"
   warning = warnings_of(["camel.ppm"])
   (options, blocked, stdout, warnings) = each(
     ("-a horse,lion,stag", "lion.ppm", copy horse, ""),
@@ -367,6 +421,12 @@ test "when a save fails, just the sheets before it are listed and warned of" wit
     ("-a camel -b ffffff", "migration.ppm", copy camel, copy warning),
     ("-a horse,camel -b ffffff", "camel.ppm", copy horse, ""),
     ("-a lion,camel -b ffffff", "lion.ppm", "", ""),
+    (
+      "-a lion,camel,horse -b ffa04a",
+      "migration.ppm",
+      lion + camel + horse,
+      warnings_of(["lion.ppm", "horse.ppm"]),
+    ),
   )
   scenarios.run(main, autostart: false, files: [("zoo/{blocked}/kept.txt", "in the way\n")], () => {
     stderr = "{warnings}chalk-animals: \"zoo/{blocked}\": it's a folder\n"
