@@ -3,14 +3,11 @@
 import cli
 import io
 import system
-import ./animal { Animal }
 import ./choice { Choice, Refusal }
-import ./herd
 import ./model
 import ./palette { usual_background }
-import ./picture { Color, Picture }
-import ./sheet
-import ./visibility { is_hard_to_see }
+import ./picture { Color }
+import ./saving { Job, Saved, Subject }
 
 // Invents a herd of chalk animals, and saves a sheet for each and a picture of their migration.
 data Options {
@@ -48,83 +45,14 @@ spec fn could_end_on_closed_pipe() -> Bool {
 
 spec fn has_used_stderr() -> Bool { Log.line called or Log.record called or Stderr.write called }
 
-fn sheet_name(animal: Animal) -> Text { "{animal.design.species.name}.ppm" }
-
-// What there is to say of a picture that has been saved.
-data Saved { name: Text, line: Text, needs_warning: Bool = false }
-
-// Stops at the first picture that can't be saved, with those before it in `saved`.
-fn save_pictures(
-  seed: Int,
-  chosen: Choice?,
-  background: Color,
-  folder: Path,
-  width: model.Width,
-  edit saved: List<Saved>,
-) {
-  // Every animal's own sheet is saved under its own name, and listed with its own line.
-  claim if succeeds {
-    every animal in herd.invent(seed, chosen) {
-      any save(_, entry, picture, _) returned _ {
-        entry.name == sheet_name(animal)
-          and picture == sheet.draw(animal, background)
-          and entry.line == arrival_line(animal)
-      }
-    }
-  }
-
-  // The background has no part in the model.
-  claim if succeeds {
-    any save(_, entry, picture, _) returned _ {
-      entry.name == "migration.ppm"
-        and picture == model.draw(seed, herd.invent(seed, chosen), width)
-    }
-  }
-
-  // Even if a save fails, `saved` ends up with just the pictures that were saved.
-  proved require saved.is_empty()
-  claim every save(_, entry, _, _) returned _ { saved.has(entry) }
-  claim every entry in saved { save(_, entry, _, _) returned _ }
-  claim if succeeds { io.save never failed }
-
-  // A picture needs a warning just if it's a sheet whose own pixels are hard to see.
-  claim before save(_, entry, picture, _) {
-    entry.needs_warning == (entry.name != "migration.ppm" and is_hard_to_see(picture, background))
-  }
-
-  io.make_folders(folder)
-  animals = herd.invent(seed, chosen)
-  for animal in animals {
-    invariant every save(_, done, _, _) returned _ { saved.has(done) }
-    invariant every done in saved { save(_, done, _, _) returned _ }
-
-    picture = sheet.draw(animal, background)
-    needs_warning = is_hard_to_see(picture, background)
-    entry = Saved { name: sheet_name(animal), line: arrival_line(animal), needs_warning }
-    save(folder, entry, picture, edit saved)
-  }
-
-  entry = Saved { name: "migration.ppm", line: "The whole migration, as an architect's model" }
-  save(folder, entry, model.draw(seed, animals, width), edit saved)
-}
-
-// Adds the picture's entry once it's saved.
-fn save(folder: Path, entry: Saved, picture: Picture, edit saved: List<Saved>) {
-  claim before io.save(_, file, _) { file == picture.ppm() }
-  claim saved == if succeeds { old saved + [entry] } else { old saved }
-  claim if succeeds { io.save returned _ and io.save never failed }
-
-  io.save("{folder}/{entry.name}", picture.ppm())
-  saved.push(entry)
-}
-
 // Says how the saving went, and returns the exit code.
 fn report(saved: [Saved], failure: io.Error?) -> u8 {
-  claim before warn_of(name) {
-    any entry in saved { entry.name == name and entry.needs_warning }
+  claim before warn_of(subject) {
+    any entry in saved { identical(entry.subject, subject) and entry.needs_warning }
   }
 
-  claim every entry in saved { not entry.needs_warning or warn_of(entry.name) called }
+  claim every entry in saved { not entry.needs_warning or warn_of(entry.subject) called }
+
   claim if failure is not none { result == 1 and Log.line called }
 
   // Unlike Console.print, this returns if the reader has gone.
@@ -132,7 +60,7 @@ fn report(saved: [Saved], failure: io.Error?) -> u8 {
   io.write_stdout(listing(saved)) catch e { lost_listing = e.reason }
 
   for entry in saved {
-    if entry.needs_warning { warn_of(entry.name) }
+    if entry.needs_warning { warn_of(entry.subject) }
   }
 
   if failure is some(e) { return io.report(1, "chalk-animals: {e}") }
@@ -146,18 +74,20 @@ fn report(saved: [Saved], failure: io.Error?) -> u8 {
 }
 
 fn listing(saved: [Saved]) -> Text {
-  saved.map(entry => "{entry.name.pad_end(17)}{entry.line}\n").join("")
+  saved
+    .map(entry => "{entry.subject.file_name().pad_end(17)}{description(entry.subject)}\n")
+    .join("")
 }
 
-fn warn_of(name: Str) {
+fn warn_of(subject: Subject) {
   claim Stderr.write called
 
-  advice = "Try another background or coat"
+  (name, advice) = (subject.file_name(), "Try another background or coat")
   io.print_error("chalk-animals: {name}: the animal is hard to see on this background. {advice}")
 }
 
-fn arrival_line(animal: Animal) -> Text {
-  (design, ledger) = (animal.design, animal.arrival().ledger)
+fn description(subject: Subject) -> Text {
+  :sheet(design, ledger) = subject else return "The whole migration, as an architect's model"
   chalk = "{ledger.left} of {ledger.start} pixels left after {ledger.footprints.size} footprints"
   "{design.label()}. Now {design.fate.passes_for}, with {chalk}"
 }
@@ -171,12 +101,14 @@ fn background_from(given: cli.AnyText?) -> Color {
 
 fn main() -> u8 {
   // A picture is warned of if, and only if, it was saved and needs a warning.
-  claim before warn_of(name) {
-    any save(_, entry, _, _) returned _ { entry.name == name and entry.needs_warning }
+  claim before warn_of(subject) {
+    any saving.save(_, _, _) returned made {
+      identical(made.subject, subject) and made.needs_warning
+    }
   }
 
-  claim after save(_, entry, _, _) returned _ {
-    not entry.needs_warning or warn_of(entry.name) called
+  claim after saving.save(_, _, _) returned made {
+    not made.needs_warning or warn_of(made.subject) called
   }
 
   // A save that fails is reported.
@@ -203,9 +135,8 @@ fn main() -> u8 {
   name = if chosen is none { "{seed}" } else { "{seed}-chosen" }
   folder: Path = options.out?.path() else "herd/{name}"
   var saved = List<Saved>()
-  save_pictures(seed, chosen, background, folder, options.width, edit saved) catch e {
-    return report(saved, failure: e)
-  }
+  job = Job { seed, chosen, background, width: options.width, folder }
+  saving.save_pictures(job, edit saved) catch e { return report(saved, failure: e) }
 
   report(saved, failure: none)
 }
