@@ -1,31 +1,10 @@
-// chalk-animals SEED [--animals LIST] [--background COLOUR] [--out FOLDER] [--width PIXELS]
-// chalk-animals --choices
+// Runs the command. The claims here are about a whole run.
 import cli
 import io
 import system
-import ./choice { Choice, Refusal }
-import ./model
-import ./palette { usual_background }
-import ./picture { Color }
+import ./choice
+import ./command_line { WrongValue, program_name }
 import ./saving { Job, Saved, Subject }
-
-// Invents a herd of chalk animals, and saves a sheet for each and a picture of their migration.
-data Options {
-  seed: Int?,  // any whole number; the same one gives the same herd
-  animals: Text?,  // choose one to seven, as in giraffe:duck:yellow,lion:41
-  background: cli.AnyText?,  // draw the sheets on this, as in c8c4b8 (default: 33363d)
-  out: cli.File?,  // save here (default: herd/SEED, or herd/SEED-chosen)
-  width: model.Width = model.usual_width,  // draw the migration this wide
-  choices: Bool,  // just list the species, endings and coats, which needs no SEED
-}
-
-Options is cli.Cli {
-  seed as "SEED",
-  animals as "-a --animals LIST",
-  background as "-b --background COLOUR",
-  out as "-o --out FOLDER",
-  width as "-w --width PIXELS"
-}
 
 // A print can wait forever for its reader, or end the program if that has gone. So nothing is
 // printed, on either stream, until there's nothing left to save.
@@ -63,7 +42,7 @@ fn report(saved: [Saved], failure: io.Error?) -> u8 {
     if entry.needs_warning { warn_of(entry.subject) }
   }
 
-  if failure is some(e) { return io.report(1, "chalk-animals: {e}") }
+  if failure is some(e) { return io.report(1, "{program_name}: {e}") }
 
   // These are the codes that Stet exits with when a print fails, as that of --choices can.
   match lost_listing {
@@ -83,20 +62,13 @@ fn warn_of(subject: Subject) {
   claim Stderr.write called
 
   (name, advice) = (subject.file_name(), "Try another background or coat")
-  io.print_error("chalk-animals: {name}: the animal is hard to see on this background. {advice}")
+  io.print_error("{program_name}: {name}: the animal is hard to see on this background. {advice}")
 }
 
 fn description(subject: Subject) -> Text {
   :sheet(design, ledger) = subject else return "The whole migration, as an architect's model"
   chalk = "{ledger.left} of {ledger.start} pixels left after {ledger.footprints.size} footprints"
   "{design.label()}. Now {design.fate.passes_for}, with {chalk}"
-}
-
-fn background_from(given: cli.AnyText?) -> Color {
-  text = given?.text() else return usual_background
-  Color.parse(text) else fail Refusal {
-    message: "\"{text}\" isn't a colour. Give six hexadecimal digits, as in c8c4b8",
-  }
 }
 
 fn main() -> u8 {
@@ -114,29 +86,25 @@ fn main() -> u8 {
   // A save that fails is reported.
   claim io.save never failed or (result == 1 and Log.line called)
 
-  options = cli.read<Options>("chalk-animals") catch e { return cli.report(e) }
-  chosen = options.animals.map(list => Choice.parse(list)) catch refusal {
-    return io.report(2, "chalk-animals: --animals: {system.unquoted_line(refusal.message)}")
+  command = command_line.read_command() catch e {
+    return match e {
+      cli.Error(mistake) => cli.report(mistake)
+      WrongValue(wrong) =>
+        io.report(2, "{program_name}: {system.unquoted_line("{wrong.option}: {wrong.message}")}")
+    }
   }
 
-  background = background_from(options.background) catch refusal {
-    return io.report(2, "chalk-animals: --background: {system.unquoted_line(refusal.message)}")
+  match command {
+    :list_choices => {
+      Console.print(choice.menu())
+      0
+    }
+    :draw(job) => save_and_report(job)
   }
+}
 
-  if options.choices {
-    Console.print(choice.menu())
-    return 0
-  }
-
-  seed = options.seed
-    else return cli.report(cli.invalid("chalk-animals", "too few arguments for SEED: expected 1"))
-
-  // Each seed has a folder of its own, so that two herds don't get mixed up.
-  name = if chosen is none { "{seed}" } else { "{seed}-chosen" }
-  folder: Path = options.out?.path() else "herd/{name}"
+fn save_and_report(job: Job) -> u8 {
   var saved = List<Saved>()
-  job = Job { seed, chosen, background, width: options.width, folder }
   saving.save_pictures(job, edit saved) catch e { return report(saved, failure: e) }
-
   report(saved, failure: none)
 }

@@ -1,8 +1,11 @@
 // These tests run the real main on a simulated machine.
 import codec
 import server/scenarios { CommandResult, main_host, read_file_bytes, run_command, start_command }
+import ./choice { Choice }
 import ./herd
-import ./picture { hex }
+import ./model
+import ./palette { usual_background }
+import ./picture { Color, hex }
 import ./reader { chalk_in, from_ppm }
 import ./sheet
 import ./sprite { Mark, Stick }
