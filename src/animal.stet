@@ -4,7 +4,7 @@ import ./figure { Figure }
 import ./hand { Hand, full_gaze }
 import ./ledger { Footprint, Ledger }
 import ./palette { Palette }
-import ./species { Fate, Species }
+import ./species { Ending, Species }
 import ./sprite { Sprite }
 
 pub const frames_per_stage = 12
@@ -27,10 +27,10 @@ fn Stage.new(caption: Str, ledger: Ledger, figure_at: fn(Int) -> Figure) -> Stag
 }
 
 // All that's decided about an animal before it moves.
-pub data Design { species: Species, fate: Fate, hand: Hand, palette: Palette }
+pub data Design { species: Species, ending: Ending, hand: Hand, palette: Palette }
 
 // Such as "Horse, revised".
-pub fn Design.label(self) -> Text { "{@species.title}, {@fate.status}" }
+pub fn Design.label(self) -> Text { "{@species.title}, {@ending.status}" }
 
 pub type Animal { pub readonly design: Design, pub readonly stages: List<Stage> }
   // It begins with no footprints, and every stage accounts for the chalk that it had then.
@@ -56,17 +56,17 @@ const gazes: [F32] = [0, 0.35, 0.75, 1, 0.9, 0.4, 0]
 pub fn Animal.new(design: Design) -> Animal {
   claim identical(result.design, design)
 
-  Design { fate, hand, .. } = design
-  scale = hand.scale_for(fate.whole)
-  standing = hand.figure(fate.whole, scale, Pose {})
+  Design { ending, hand, .. } = design
+  scale = hand.scale_for(ending.whole)
+  standing = hand.figure(ending.whole, scale, Pose {})
   opening = Stage("Peels itself upright, considers the sky", Ledger(standing.area()), frame => {
     if frame < peeling_frames { return standing.peeled(F32(frame) / peeling_frames) }
-    hand.figure(fate.whole, scale, Pose { gaze: full_gaze * gazes[frame - peeling_frames] })
+    hand.figure(ending.whole, scale, Pose { gaze: full_gaze * gazes[frame - peeling_frames] })
   })
 
-  setting_off = opening.next("Sets off", hand, fate.whole, scale * (1 - wear))
+  setting_off = opening.next("Sets off", hand, ending.whole, scale * (1 - wear))
   var stages: List<Stage> = [opening, setting_off]
-  for at, sacrifice in fate.sacrifices {
+  for at, sacrifice in ending.sacrifices {
     worn = scale * (1 - wear * F32(at + 2))
     stages.push(
       stages[stages.size - 1].next("Gives up {sacrifice.what}", hand, sacrifice.after, worn)

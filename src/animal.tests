@@ -4,21 +4,21 @@ import ./choice { Choice }
 import ./herd
 import ./sprite { Spot, Stick }
 
-fn invented(species: Species, fate: Fate, seed: Int) -> Animal {
+fn invented(species: Species, ending: Ending, seed: Int) -> Animal {
   var rng = random.new(seed)
   palette = Palette { coat: :blue, trim: :pink }
-  Animal(Design { species, fate, hand: Hand.invent(edit rng), palette })
+  Animal(Design { species, ending, hand: Hand.invent(edit rng), palette })
 }
 
 test "the elephant's stages tell its story" {
-  elephant = invented(:elephant, Species.elephant.fates()[0], 1)
+  elephant = invented(:elephant, Species.elephant.endings()[0], 1)
   expect elephant.stages[1..4].map(stage => stage.caption)
     == ["Sets off", "Gives up its ears", "Gives up its trunk"]
   expect elephant.arrival().ledger.left * 2 < elephant.arrival().ledger.start
 }
 
 test "a lion leaves its mane on the pavement" {
-  lion = invented(:lion, Species.lion.fates()[0], 1)
+  lion = invented(:lion, Species.lion.endings()[0], 1)
   (before, after) = (lion.stages[1].ledger.footprints, lion.stages[2].ledger.footprints)
   in_trim = after[before.size..].filter(footprint => footprint.stick == :trim)
   expect in_trim.sum(footprint => footprint.pixels.size) > 300
@@ -27,7 +27,7 @@ test "a lion leaves its mane on the pavement" {
 fn top_of(frame: Sprite) -> Int? { frame.grains.map(grain => grain.spot.y).min() }
 
 test "an animal rises from the pavement, looks up, and looks ahead again" {
-  frames = invented(:giraffe, Species.giraffe.fates()[0], 1).stages[0].frames
+  frames = invented(:giraffe, Species.giraffe.endings()[0], 1).stages[0].frames
   for at in 1..=5 {
     expect top_of(frames[at]) is some(now)
       and top_of(frames[at - 1]) is some(before)
@@ -39,20 +39,20 @@ test "an animal rises from the pavement, looks up, and looks ahead again" {
 }
 
 test "a giraffe's track turns from hooves to webs" {
-  footprints = invented(:giraffe, Species.giraffe.fates()[0], 1).arrival().ledger.footprints
+  footprints = invented(:giraffe, Species.giraffe.endings()[0], 1).arrival().ledger.footprints
   expect footprints.first()?.pixels == Footprint.of(:hooves, :coat).pixels
   expect footprints.last()?.pixels == Footprint.of(:webs, :coat).pixels
 }
 
-fn anatomy_in(fate: Fate, row: Int) -> Anatomy {
-  if row < 2 { fate.whole } else { fate.sacrifices[row - 2].after }
+fn anatomy_in(ending: Ending, row: Int) -> Anatomy {
+  if row < 2 { ending.whole } else { ending.sacrifices[row - 2].after }
 }
 
 // What a frame is meant to be a picture of.
 fn figure_for(design: Design, row: Int, column: Int) -> Figure {
-  Design { fate, hand, .. } = design
-  anatomy = anatomy_in(fate, row)
-  scale = hand.scale_for(fate.whole) * (1 - wear * F32(row))
+  Design { ending, hand, .. } = design
+  anatomy = anatomy_in(ending, row)
+  scale = hand.scale_for(ending.whole) * (1 - wear * F32(row))
   if row > 0 {
     return hand.figure(anatomy, scale, Pose { stride: F32(column) / 12 })
   }
@@ -74,8 +74,8 @@ fn is_near(chalk: Set<Spot>, spot: Spot) -> Bool {
 
 // With chalk to spare, a figure has all its parts. So a frame that has them too is only thinner.
 fn check_has_every_part(seed: Int, species: Species) {
-  fates = species.fates()
-  walker = invented(species, fates[seed.floor_mod(fates.size)], seed)
+  endings = species.endings()
+  walker = invented(species, endings[seed.floor_mod(endings.size)], seed)
   for row, stage in walker.stages {
     for column, frame in stage.frames {
       drawn = Set.of(frame.grains.map(grain => grain.spot))
@@ -103,9 +103,9 @@ table print_size(feet: Feet) -> Int {
 
 // How many more pixels of trim the row above ends with than this row's animal has, standing still.
 fn trim_lost(walker: Animal, row: Int) -> Int {
-  Design { fate, hand, .. } = walker.design
-  scale = hand.scale_for(fate.whole) * (1 - wear * F32(row))
-  standing = hand.figure(anatomy_in(fate, row), scale, Pose {})
+  Design { ending, hand, .. } = walker.design
+  scale = hand.scale_for(ending.whole) * (1 - wear * F32(row))
+  standing = hand.figure(anatomy_in(ending, row), scale, Pose {})
   (before, after) = (walker.stages[row - 1].frames[11], standing.draw(standing.area()))
   before.grains.count(grain => grain.mark.stick == :trim)
     - after.grains.count(grain => grain.mark.stick == :trim)
@@ -118,7 +118,7 @@ fn new_prints(walker: Animal, row: Int) -> List<Stick> {
 
 fn check_trim_prints(walker: Animal) {
   for row in 1..6 {
-    (lost, size) = (trim_lost(walker, row), print_size(anatomy_in(walker.design.fate, row).feet))
+    (lost, size) = (trim_lost(walker, row), print_size(anatomy_in(walker.design.ending, row).feet))
     prints = new_prints(walker, row)
     in_trim = prints.count(stick => stick == :trim)
     expect (in_trim > 0) == (lost >= size)
@@ -128,14 +128,14 @@ fn check_trim_prints(walker: Animal) {
 }
 
 test "in all sixteen endings, trim leaves prints just when a whole print's worth has gone" {
-  expect Species.all.sum(species => species.fates().size) == 16
+  expect Species.all.sum(species => species.endings().size) == 16
   (species, seed) = (each(Species.all), each(1, 2, 3))
-  for fate in species.fates() { check_trim_prints(invented(species, fate, seed)) }
+  for ending in species.endings() { check_trim_prints(invented(species, ending, seed)) }
 }
 
 test "and so it does by any hand" (seed: Int, species: Species) {
   set_time_limit(120s)
-  for fate in species.fates() { check_trim_prints(invented(species, fate, seed)) }
+  for ending in species.endings() { check_trim_prints(invented(species, ending, seed)) }
 }
 
 test "a tassel that's one pixel short of a print leaves none" {

@@ -1,10 +1,10 @@
 // The list that chooses a herd, such as "giraffe:duck:yellow,horse,lion:41".
 import ./palette { Chalk }
-import ./species { Fate, Species }
+import ./species { Ending, Species }
 
 const most_entries = 7
 
-pub data Entry { species: Species, fate: Fate? = none, coat: Chalk? = none, seed: Int? = none }
+pub data Entry { species: Species, ending: Ending? = none, coat: Chalk? = none, seed: Int? = none }
 
 pub type Choice { pub readonly entries: List<Entry> }
   claim 1 <= @entries.size <= 7
@@ -55,9 +55,9 @@ fn parse_entry(text: Str) -> Entry {
   species = Species.from_name(words[0]) else fail not_a_species(words[0])
   var entry = Entry { species }
   for word in words[1..] {
-    if species.fates().first_where(fate => fate.ending == word) is some(fate) {
-      if entry.fate is not none { fail Refusal { message: "\"{text}\" has two endings" } }
-      entry.fate = fate
+    if species.endings().first_where(ending => ending.word == word) is some(ending) {
+      if entry.ending is not none { fail Refusal { message: "\"{text}\" has two endings" } }
+      entry.ending = ending
     } else if Chalk.from_name(word) is some(coat) {
       if entry.coat is not none { fail Refusal { message: "\"{text}\" has two coats" } }
       entry.coat = coat
@@ -80,7 +80,7 @@ fn not_a_species(word: Str) -> Refusal {
 fn not_a_part_of(species: Species, word: Str) -> Refusal {
   Refusal {
     message: "\"{word}\" can't follow {species.name}. "
-      + "Give an ending ({species.endings().join(", ")}), a coat ({coat_names()}) "
+      + "Give an ending ({species.ending_words().join(", ")}), a coat ({coat_names()}) "
       + "or a seed (a whole number from {Int.min_value()} to {Int.max_value()})",
   }
 }
@@ -89,6 +89,6 @@ fn coat_names() -> Text { Chalk.all.map(coat => coat.name).join(", ") }
 
 // Every word that a list can have.
 pub fn menu() -> Text {
-  lines = Species.all.map(species => "{species.name}: {species.endings().join(", ")}")
+  lines = Species.all.map(species => "{species.name}: {species.ending_words().join(", ")}")
   "{lines.join("\n")}\ncoats: {coat_names()}"
 }

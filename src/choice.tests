@@ -13,13 +13,13 @@ test "an entry's parts are each optional, and may come in any order" (
   order: Int,
 ) {
   var rng = random.new(order), parts = List<Text>()
-  fate = if has_ending { rng.choice(species.fates()) } else { none }
-  if fate is some(named) { parts.push(":{named.ending}") }
+  ending = if has_ending { rng.choice(species.endings()) } else { none }
+  if ending is some(named) { parts.push(":{named.word}") }
   if coat is some(named) { parts.push(":{named.name}") }
   if seed is some(named) { parts.push(":{named}") }
   rng.shuffle(edit parts)
   expect Choice.parse(species.name + parts.join("")).entries
-    == [Entry { species, fate, coat, seed }]
+    == [Entry { species, ending, coat, seed }]
 }
 
 test "an entry's seed may be any that SEED may be" {

@@ -44,12 +44,12 @@ pub fn designs(seed: Int) -> List<Design> {
 fn invent_design(species: Species, coat: Chalk, edit rng: Rng) -> Design {
   claim result.species == species and result.palette.coat == coat
 
-  fates = species.fates()
-  fate = fates[rng.below(fates.size)]
+  endings = species.endings()
+  ending = endings[rng.below(endings.size)]
 
   // Neighbours on the colour wheel are too alike to make a trim.
   trim = coat.turned(rng.between(2, Chalk.all.size - 2))
-  Design { species, fate, hand: Hand.invent(edit rng), palette: Palette { coat, trim } }
+  Design { species, ending, hand: Hand.invent(edit rng), palette: Palette { coat, trim } }
 }
 
 // The seed's one animal of this species, which is that of its usual herd if the herd has one.
@@ -70,7 +70,7 @@ fn design_of(seed: Int, species: Species) -> Design {
 // An entry's animal with any ending that it names, but still in its own colours.
 fn design_for(seed: Int, entry: Entry) -> Design {
   own = design_of(entry.seed else seed, entry.species)
-  Design { ..own, fate: entry.fate else own.fate }
+  Design { ..own, ending: entry.ending else own.ending }
 }
 
 spec fn trim_gap(palette: Palette) -> Int { (Int(palette.trim) - Int(palette.coat)).floor_mod(8) }
@@ -79,7 +79,7 @@ spec fn trim_gap(palette: Palette) -> Int { (Int(palette.trim) - Int(palette.coa
 // only the coat is left open, so an animal can't depend on its company in any other way.
 spec fn is_as_asked(design: Design, entry: Entry, own: Design) -> Bool {
   design.species == entry.species
-    and identical(design.fate, entry.fate else own.fate)
+    and identical(design.ending, entry.ending else own.ending)
     and identical(design.hand, own.hand)
     and (entry.coat is none or entry.coat == design.palette.coat)
     and trim_gap(design.palette) == trim_gap(own.palette)

@@ -11,13 +11,13 @@ test "a seed always gives the same herd, and the next seed gives another" (seed:
   expect designs(seed) != designs(Int(seed) + 1)
 }
 
-test "every fate turns up" {
+test "every ending turns up" {
   var endings = Set<Text>()
   for seed in 0..40 {
-    endings.extend(designs(seed).map(design => design.fate.passes_for))
+    endings.extend(designs(seed).map(design => design.ending.passes_for))
   }
 
-  expect endings.size == Species.all.sum(species => species.fates().size)
+  expect endings.size == Species.all.sum(species => species.endings().size)
 }
 
 test "a seed's animal of a species is the one in its usual herd" (seed: Int) {
@@ -40,7 +40,7 @@ test "the animals that aren't in a usual herd have the usual variety" {
   all = List.filled_by(300, seed => seed).flat_map(seed => absentees(seed))
   for species in Species.all {
     found = all.filter(design => design.species == species)
-    expect Set.of(found.map(design => design.fate.ending)) == Set.of(species.endings())
+    expect Set.of(found.map(design => design.ending.word)) == Set.of(species.ending_words())
     expect Set.of(found.map(design => design.palette.coat)).size == 8
     expect Set.of(found.map(design => design.hand.legs.bits())).size == found.size
 
@@ -73,16 +73,16 @@ test "an animal is the same alone as in any company" (seed: Int, other_seed: Int
   herd = listed(seed, entries.join(","))
   expect Set.of(herd.map(design => design.palette.coat)).size == 7
   for at, design in herd {
-    alone = "{entries[at]}:{design.fate.ending}:{design.palette.coat.name}"
+    alone = "{entries[at]}:{design.ending.word}:{design.palette.coat.name}"
     expect listed(other_seed, alone) == [design]
   }
 }
 
 test "an ending keeps an animal's colours and its first two stages" {
-  species = each(Species.all.filter(species => species.fates().size > 1))
-  [one, other] = species.endings().map(ending => Animal(listed(2, "{species.name}:{ending}")[0]))
+  species = each(Species.all.filter(species => species.endings().size > 1))
+  [one, other] = species.ending_words().map(word => Animal(listed(2, "{species.name}:{word}")[0]))
     else panic("it has two")
-  expect [one.design.fate.ending, other.design.fate.ending] == species.endings()
+  expect [one.design.ending.word, other.design.ending.word] == species.ending_words()
   expect one.design.palette == other.design.palette and one.stages[..2] == other.stages[..2]
   expect one.arrival() != other.arrival()
 }

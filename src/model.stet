@@ -98,7 +98,7 @@ fn notes_for(herd: [Animal], routes: [Route]) -> List<Note> {
     above_head = on_arrival(Spot { x: grains[0].spot.x, y: top - 7 }, routes[at])
     Note {
       heading: design.label(),
-      detail: "Now {design.fate.passes_for}. {ledger.left} of {ledger.start} pixels",
+      detail: "Now {design.ending.passes_for}. {ledger.left} of {ledger.start} pixels",
       baseline: baseline_for(at, herd.size),
       subject: page.project(above_head),
     }

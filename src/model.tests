@@ -53,7 +53,7 @@ fn listed(seed: Int, list: Str) -> List<Animal> { herd.invent(seed, Choice.parse
 // An animal for each of the sixteen endings.
 fn every_ending(seed: Int) -> List<Animal> {
   Species.all.flat_map(species => {
-    species.endings().flat_map(ending => listed(seed, "{species.name}:{ending}"))
+    species.ending_words().flat_map(word => listed(seed, "{species.name}:{word}"))
   })
 }
 
@@ -101,8 +101,8 @@ test "every ending's stages fit their rooms, drawn by the longest hand or the ta
     Hand { body: vec2(1.12, 0.88), legs: 0.8, neck: 1.18, head: 1.22, wobble: 0 },
     Hand { body: vec2(0.92, 1.15), legs: 1.25, neck: 1.18, head: 1.22, wobble: 500 },
   )
-  for fate in species.fates() {
-    check_fits_its_rooms(Animal(Design { ..herd.designs(1)[0], species, fate, hand }))
+  for ending in species.endings() {
+    check_fits_its_rooms(Animal(Design { ..herd.designs(1)[0], species, ending, hand }))
   }
 }
 
@@ -156,10 +156,10 @@ test "an animal stands five times in a herd of up to four, and twice in a larger
     == [5, 5, 5, 5, 2, 2, 2]
 }
 
-test "every fate's label can be lettered, and one of them is Horse, revised" {
+test "every ending's label can be lettered, and one of them is Horse, revised" {
   sample = herd.designs(1)[0]
   labels = Species.all.flat_map(
-    species => species.fates().map(fate => Design { ..sample, species, fate }.label())
+    species => species.endings().map(ending => Design { ..sample, species, ending }.label())
   )
   expect labels.has("Horse, revised")
   for heading in labels {
@@ -263,11 +263,11 @@ fn check_words(photo: Picture, words: Str, start: Vec2, size: F32, weight: F32) 
 
 // The label's leader runs down from its words, and ends in a dot just above the animal's head.
 fn check_label(photo: Picture, animal: Animal, place: Vec2, note: Note) {
-  Design { species, fate, .. } = animal.design
+  Design { species, ending, .. } = animal.design
   (first, last) = (animal.stages[0].frames[0].grains, animal.arrival().frames[mid_stride].grains)
   start = vec2(note.subject.x + 10, note.baseline)
-  check_words(photo, "{species.title}, {fate.status}", start, 17, 1.9)
-  detail = "Now {fate.passes_for}. {last.size} of {first.size} pixels"
+  check_words(photo, "{species.title}, {ending.status}", start, 17, 1.9)
+  detail = "Now {ending.passes_for}. {last.size} of {first.size} pixels"
   check_words(photo, detail, start + vec2(0, 20), 11.5, 1.25)
 
   (dot, eye) = (note.subject * test_scale, seen_at(last[0].spot, place, 1))

@@ -60,7 +60,7 @@ fn description(subject: Subject) -> Text {
     :sheet(design, arrival) => {
       Ledger { start, left, footprints } = arrival
       chalk = "{left} of {start} pixels left after {footprints.size} footprints"
-      "{design.label()}. Now {design.fate.passes_for}, with {chalk}"
+      "{design.label()}. Now {design.ending.passes_for}, with {chalk}"
     }
     :model => "The whole migration, as an architect's model"
   }

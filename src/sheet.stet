@@ -98,7 +98,7 @@ fn draw_captions(animal: Animal, background: Color) -> Picture {
       inks,
       row * cell_height,
       stage,
-      if is_last { animal.design.fate.passes_for } else { none },
+      if is_last { animal.design.ending.passes_for } else { none },
     )
   }
 

@@ -7,7 +7,7 @@ import ./herd
 import ./palette { usual_background }
 import ./picture { hex }
 import ./reader { chalk_in }
-import ./species { Fate, Species }
+import ./species { Ending, Species }
 
 fn is_one_piece(chalk: Map<(Int, Int), Color>) -> Bool {
   var waiting: List<(Int, Int)> = [chalk.keys()[0]], reached = Set<(Int, Int)>()
@@ -34,8 +34,8 @@ fn extent(chalk: Map<(Int, Int), Color>) -> [Int; 3] {
   [left, right, top]
 }
 
-fn design_of(species: Species, fate: Fate, hand: Hand) -> Design {
-  Design { species, fate, hand, palette: Palette { coat: :mint, trim: :red } }
+fn design_of(species: Species, ending: Ending, hand: Hand) -> Design {
+  Design { species, ending, hand, palette: Palette { coat: :mint, trim: :red } }
 }
 
 fn check_sheet(design: Design) {
@@ -57,7 +57,7 @@ fn check_sheet(design: Design) {
       expect frame.keys().map(spot => spot.1).max() == 91
     }
 
-    check_caption(sheet, row, design.fate, frames[0].size, footprints)
+    check_caption(sheet, row, design.ending, frames[0].size, footprints)
 
     // The caption ends before the sheet does.
     expect chalk_in(sheet, row, 14, cells: 2).all(((x, _), _) => x < 252)
@@ -65,12 +65,12 @@ fn check_sheet(design: Design) {
   }
 }
 
-// The caption tells the fate's story, and its numbers are the ones that were counted beside it.
-fn check_caption(sheet: Picture, row: Int, fate: Fate, left: Int, in_footprints: Int) {
+// The caption tells the animal's story, and its numbers are the ones that were counted beside it.
+fn check_caption(sheet: Picture, row: Int, ending: Ending, left: Int, in_footprints: Int) {
   story = match row {
     0 => "Peels itself upright, considers the sky"
     1 => "Sets off"
-    else => "Gives up {fate.sacrifices[row - 2].what}"
+    else => "Gives up {ending.sacrifices[row - 2].what}"
   }
 
   (bright, dim) = (Pen { color: hex(0xe8e6e0) }, Pen { color: hex(0x9a9ea8) })
@@ -80,7 +80,7 @@ fn check_caption(sheet: Picture, row: Int, fate: Fate, left: Int, in_footprints:
   bright.write(edit page, story, start)
   dim.write(edit page, account, start + vec2(0, 17))
   if row == 5 {
-    bright.write(edit page, "Continues as {fate.passes_for}", start + vec2(0, 34))
+    bright.write(edit page, "Continues as {ending.passes_for}", start + vec2(0, 34))
   }
 
   expect chalk_in(sheet, row, 14, cells: 2) == chalk_in(page, row, 14, cells: 2)
@@ -119,10 +119,12 @@ fn check_walk(frames: [Map<(Int, Int), Color>]) {
   expect steps.max() is some(largest) and 0 < pixels_moved(frames[11], frames[0]) <= largest
 }
 
-test "every fate's sheet keeps the rules" {
+test "every ending's sheet keeps the rules" {
   species = each(Species.all)
   var rng = random.new(Int(species))
-  for fate in species.fates() { check_sheet(design_of(species, fate, Hand.invent(edit rng))) }
+  for ending in species.endings() {
+    check_sheet(design_of(species, ending, Hand.invent(edit rng)))
+  }
 }
 
 test "so does one by the most generous hand, or the meanest" {
@@ -132,7 +134,7 @@ test "so does one by the most generous hand, or the meanest" {
     Hand { body: vec2(0.92, 0.88), legs: 0.8, neck: 0.92, head: 0.95, wobble: 500 },
   )
 
-  check_sheet(design_of(species, species.fates()[species.fates().size - 1], hand))
+  check_sheet(design_of(species, species.endings()[species.endings().size - 1], hand))
 }
 
 test "so does any animal that a seed invents, in its own colours" (seed: Int) {
@@ -147,8 +149,10 @@ test "so does a chosen animal that isn't in its seed's usual herd, or has a new 
 
 test "a lion's mane is left in prints of its own colour, and its shoulders in the coat's" {
   var rng = random.new(1)
-  sheet =
-    draw(Animal(design_of(:lion, Species.lion.fates()[0], Hand.invent(edit rng))), usual_background)
+  sheet = draw(
+    Animal(design_of(:lion, Species.lion.endings()[0], Hand.invent(edit rng))),
+    usual_background,
+  )
   (mint, red) = (hex(0x61b9ac), hex(0xce655e))
   prints = List.filled_by(6, row => chalk_in(sheet, row, 12, cells: 2))
   expect prints[5].all((_, color) => color == mint or color == red)
@@ -203,7 +207,7 @@ fn check_same_chalk(animal: Animal, background: Color) {
 
 fn mint_lion() -> Animal {
   var rng = random.new(1)
-  Animal(design_of(:lion, Species.lion.fates()[0], Hand.invent(edit rng)))
+  Animal(design_of(:lion, Species.lion.endings()[0], Hand.invent(edit rng)))
 }
 
 test "a sheet has the same chalk on any background, even one that's the colour of its chalk" {
@@ -222,13 +226,13 @@ test "a caption is written on the sheet's own background, in inks that suit it" 
   sheet = draw(mint_lion(), background)
   left = chalk_in(sheet, 5, 0, background: background).size
   spent = chalk_in(sheet, 5, 12, cells: 2, background: background).size
-  (fate, start) = (Species.lion.fates()[0], vec2(1800.5, 534.5))
+  (ending, start) = (Species.lion.endings()[0], vec2(1800.5, 534.5))
 
   var page = Picture(2048, 576, background)
-  Pen { color: story }.write(edit page, "Gives up {fate.sacrifices[3].what}", start)
+  Pen { color: story }.write(edit page, "Gives up {ending.sacrifices[3].what}", start)
   account = "{left} left + {spent} in footprints = {left + spent}"
   Pen { color: numbers }.write(edit page, account, start + vec2(0, 17))
-  Pen { color: story }.write(edit page, "Continues as {fate.passes_for}", start + vec2(0, 34))
+  Pen { color: story }.write(edit page, "Continues as {ending.passes_for}", start + vec2(0, 34))
   expect chalk_in(sheet, 5, 14, cells: 2, background: background)
     == chalk_in(page, 5, 14, cells: 2, background: background)
 }

@@ -17,25 +17,25 @@ pub table Species | title: Str {
 
 pub data Sacrifice { what: Text, after: Anatomy }
 
-// One way that a species' walk can go.
-pub data Fate {
+// What a species gives up on its way, in order, and what it then arrives as.
+pub data Ending {
   whole: Anatomy,
   sacrifices: List<Sacrifice> = [],
-  ending: Text = "",  // what it passes for, in one word
+  word: Text = "",  // what it passes for, in one word
   passes_for: Text = "",
   status: Text = "",  // what the architect would call the change
 }
 
-fn Fate.gives_up(self, what: Str, change: fn(Anatomy) -> Anatomy) -> Fate {
+fn Ending.gives_up(self, what: Str, change: fn(Anatomy) -> Anatomy) -> Ending {
   after = change(@sacrifices.last()?.after else @whole)
-  Fate { ..self, sacrifices: @sacrifices + [Sacrifice { what, after }] }
+  Ending { ..self, sacrifices: @sacrifices + [Sacrifice { what, after }] }
 }
 
-fn Fate.continues_as(self, ending: Str, passes_for: Str, status: Str) -> Fate {
-  Fate { ..self, ending, passes_for, status }
+fn Ending.continues_as(self, word: Str, passes_for: Str, status: Str) -> Ending {
+  Ending { ..self, word, passes_for, status }
 }
 
-pub fn Species.fates(self) -> List<Fate> {
+pub fn Species.endings(self) -> List<Ending> {
   match self {
     :elephant => elephant()
     :giraffe => giraffe()
@@ -50,10 +50,10 @@ pub fn Species.fates(self) -> List<Fate> {
   }
 }
 
-// In alphabetical order. The fates can't be put in that order, since a seed picks one by position.
-pub fn Species.endings(self) -> List<Text> { @fates().map(fate => fate.ending).sorted() }
+// In alphabetical order. The endings can't be in that order, since a seed picks one by position.
+pub fn Species.ending_words(self) -> List<Text> { @endings().map(ending => ending.word).sorted() }
 
-fn elephant() -> List<Fate> {
+fn elephant() -> List<Ending> {
   whole = Anatomy {
     body: vec2(23, 17),
     leg_length: 16,
@@ -67,7 +67,7 @@ fn elephant() -> List<Fate> {
     tail: :tuft,
   }
 
-  pig = Fate { whole }
+  pig = Ending { whole }
     .gives_up("its ears", it => Anatomy { ..it, ears: :pricked, head: 11 })
     .gives_up("its trunk", it => Anatomy { ..it, face: :snout, neck_length: 11 })
     .gives_up("its height", it => Anatomy { ..it, leg_length: 8, leg_width: 2.6, feet: :hooves })
@@ -83,7 +83,7 @@ fn elephant() -> List<Fate> {
   [pig.continues_as("pig", "a serviceable pig", "abridged")]
 }
 
-fn giraffe() -> List<Fate> {
+fn giraffe() -> List<Ending> {
   whole = Anatomy {
     body: vec2(17, 10),
     leg_length: 24,
@@ -99,7 +99,7 @@ fn giraffe() -> List<Fate> {
     markings: :spots,
   }
 
-  shorter = Fate { whole }.gives_up("half its neck", it => Anatomy { ..it, neck_length: 21 })
+  shorter = Ending { whole }.gives_up("half its neck", it => Anatomy { ..it, neck_length: 21 })
   duck = shorter
     .gives_up("its horns and spots", it => Anatomy {
       ..it,
@@ -138,7 +138,7 @@ fn giraffe() -> List<Fate> {
   ]
 }
 
-fn horse() -> List<Fate> {
+fn horse() -> List<Ending> {
   whole = Anatomy {
     body: vec2(21, 11.5),
     leg_length: 23,
@@ -154,7 +154,7 @@ fn horse() -> List<Fate> {
     tail: :flowing,
   }
 
-  plain = Fate { whole }
+  plain = Ending { whole }
     .gives_up("its mane", it => Anatomy { ..it, mane: none })
     .gives_up("most of its tail", it => Anatomy { ..it, tail: :upright })
   dachshund = plain
@@ -201,7 +201,7 @@ fn horse() -> List<Fate> {
   ]
 }
 
-fn lion() -> List<Fate> {
+fn lion() -> List<Ending> {
   whole = Anatomy {
     body: vec2(22, 12),
     leg_length: 16,
@@ -216,7 +216,7 @@ fn lion() -> List<Fate> {
     tail: :tuft,
   }
 
-  shorn = Fate { whole }
+  shorn = Ending { whole }
     .gives_up("its mane", it => Anatomy { ..it, mane: none, ears: :round })
     .gives_up("its shoulders", it => Anatomy {
       ..it,
@@ -262,7 +262,7 @@ fn lion() -> List<Fate> {
   ]
 }
 
-fn crocodile() -> List<Fate> {
+fn crocodile() -> List<Ending> {
   whole = Anatomy {
     body: vec2(21, 10),
     leg_length: 8,
@@ -277,7 +277,7 @@ fn crocodile() -> List<Fate> {
     back: :bristles,
   }
 
-  newt = Fate { whole }
+  newt = Ending { whole }
     .gives_up("its ridges", it => Anatomy { ..it, back: none })
     .gives_up("half its smile", it => Anatomy { ..it, face: :jaws(1.9), body: vec2(19, 9) })
     .gives_up("its teeth", it => Anatomy { ..it, face: :grin, markings: :spots })
@@ -291,7 +291,7 @@ fn crocodile() -> List<Fate> {
       head: 7,
     })
 
-  hedgehog = Fate { whole }
+  hedgehog = Ending { whole }
     .gives_up("half its tail", it => Anatomy { ..it, tail: :heavy(0.55) })
     .gives_up("half its smile", it => Anatomy { ..it, face: :jaws(1.9), body: vec2(19, 10) })
     .gives_up("the other half of each", it => Anatomy { ..it, tail: none, face: :pointed })
@@ -311,7 +311,7 @@ fn crocodile() -> List<Fate> {
   ]
 }
 
-fn stegosaurus() -> List<Fate> {
+fn stegosaurus() -> List<Ending> {
   whole = Anatomy {
     body: vec2(22, 15),
     leg_length: 12,
@@ -325,7 +325,7 @@ fn stegosaurus() -> List<Fate> {
     back: :plates,
   }
 
-  tortoise = Fate { whole }
+  tortoise = Ending { whole }
     .gives_up("its plates", it => Anatomy { ..it, back: :bristles })
     .gives_up("its tail", it => Anatomy { ..it, tail: :heavy(0.35), body: vec2(21, 14) })
     .gives_up("the last of its spikes", it => Anatomy {
@@ -347,7 +347,7 @@ fn stegosaurus() -> List<Fate> {
   [tortoise.continues_as("tortoise", "a competent tortoise", "modernised")]
 }
 
-fn camel() -> List<Fate> {
+fn camel() -> List<Ending> {
   whole = Anatomy {
     body: vec2(21, 12),
     leg_length: 25,
@@ -363,7 +363,7 @@ fn camel() -> List<Fate> {
     back: :humps,
   }
 
-  sheep = Fate { whole }
+  sheep = Ending { whole }
     .gives_up("a hump", it => Anatomy { ..it, back: :hump, body: vec2(19, 11.5) })
     .gives_up("the other hump", it => Anatomy { ..it, back: none, neck_angle: 70, ears: :pricked })
     .gives_up("its long legs", it => Anatomy { ..it, leg_length: 13, leg_width: 1.8, tail: :puff })
@@ -383,7 +383,7 @@ fn camel() -> List<Fate> {
   [sheep.continues_as("sheep", "a sheep, near enough", "levelled")]
 }
 
-fn stag() -> List<Fate> {
+fn stag() -> List<Ending> {
   whole = Anatomy {
     body: vec2(19, 11),
     leg_length: 22,
@@ -398,7 +398,7 @@ fn stag() -> List<Fate> {
     tail: :puff,
   }
 
-  rabbit = Fate { whole }
+  rabbit = Ending { whole }
     .gives_up("its antlers", it => Anatomy { ..it, horns: none, ears: :long })
     .gives_up("its neck", it => Anatomy { ..it, neck_length: 12, body: vec2(17, 11) })
     .gives_up("its legs, mostly", it => Anatomy { ..it, leg_length: 9, feet: :paws })
@@ -414,7 +414,7 @@ fn stag() -> List<Fate> {
   [rabbit.continues_as("rabbit", "an adequate rabbit", "reduced")]
 }
 
-fn peacock() -> List<Fate> {
+fn peacock() -> List<Ending> {
   whole = Anatomy {
     body: vec2(15, 11),
     legs: :two,
@@ -431,7 +431,7 @@ fn peacock() -> List<Fate> {
     back: :wing,
   }
 
-  modest = Fate { whole }
+  modest = Ending { whole }
     .gives_up("its outer feathers", it => Anatomy { ..it, tail: :fan(2.8) })
     .gives_up("its crown", it => Anatomy { ..it, horns: :comb, tail: :fan(2.2), neck_length: 19 })
     .gives_up("the display", it => Anatomy { ..it, tail: :perky, neck_length: 15, leg_length: 11 })
@@ -457,7 +457,7 @@ fn peacock() -> List<Fate> {
   ]
 }
 
-fn unicorn() -> List<Fate> {
+fn unicorn() -> List<Ending> {
   whole = Anatomy {
     body: vec2(19, 12),
     leg_length: 20,
@@ -474,7 +474,7 @@ fn unicorn() -> List<Fate> {
     tail: :flowing,
   }
 
-  shorn = Fate { whole }
+  shorn = Ending { whole }
     .gives_up("its tail", it => Anatomy { ..it, tail: :tuft })
     .gives_up("its mane", it => Anatomy { ..it, mane: none })
   donkey = shorn
