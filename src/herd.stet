@@ -7,6 +7,7 @@ import ./coats { Request, give_out }
 import ./hand { Hand }
 import ./palette { Chalk, Palette }
 import ./species { Species }
+import ./streams
 
 pub const smallest = 5
 pub const largest = 7
@@ -21,11 +22,12 @@ spec fn are_all_different(herd: [Design]) -> Bool {
   }
 }
 
-pub fn designs(seed: Int) -> List<Design> {
+// The herd that a seed gives when there's no list.
+pub fn usual_herd(seed: Int) -> List<Design> {
   claim 5 <= result.size <= 7
   claim are_all_different(result)
 
-  var rng = random.new(seed), herd = List<Design>()
+  var rng = streams.start(seed, :usual_herd), herd = List<Design>()
   size = rng.between(smallest, largest)
   coats = rng.sample(Chalk.all, size)
   kinds = rng.sample(Species.all, size)
@@ -35,13 +37,14 @@ pub fn designs(seed: Int) -> List<Design> {
       herd[i].species == kinds[i] and herd[i].palette.coat == coats[i]
     }
 
-    herd.push(invent_design(species, coats[at], edit rng))
+    herd.push(random_design(species, coats[at], edit rng))
   }
 
   herd
 }
 
-fn invent_design(species: Species, coat: Chalk, edit rng: Rng) -> Design {
+// Picks the rest of an animal: its ending, its trim and the hand that drew it.
+fn random_design(species: Species, coat: Chalk, edit rng: Rng) -> Design {
   claim result.species == species and result.palette.coat == coat
 
   endings = species.endings()
@@ -53,23 +56,22 @@ fn invent_design(species: Species, coat: Chalk, edit rng: Rng) -> Design {
 }
 
 // The seed's one animal of this species, which is that of its usual herd if the herd has one.
-fn design_of(seed: Int, species: Species) -> Design {
+fn seeds_own(seed: Int, species: Species) -> Design {
   claim result.species == species
-  claim every usual in designs(seed) {
+  claim every usual in usual_herd(seed) {
     if usual.species == species { identical(result, usual) }
   }
 
-  if designs(seed).first_where(usual => usual.species == species) is some(usual) { return usual }
+  if usual_herd(seed).first_where(usual => usual.species == species) is some(usual) { return usual }
 
-  // Stream 0 is the usual herd's, and stream 1 is the routes'.
-  var rng = random.stream(seed, 2 + Int(species))
+  var rng = streams.start(seed, :absentee(species))
   coat = Chalk.all[rng.below(Chalk.all.size)]
-  invent_design(species, coat, edit rng)
+  random_design(species, coat, edit rng)
 }
 
 // An entry's animal with any ending that it names, but still in its own colours.
-fn design_for(seed: Int, entry: Entry) -> Design {
-  own = design_of(entry.seed else seed, entry.species)
+fn entry_in_own_colors(seed: Int, entry: Entry) -> Design {
+  own = seeds_own(entry.seed else seed, entry.species)
   Design { ..own, ending: entry.ending else own.ending }
 }
 
@@ -90,20 +92,21 @@ spec fn lists_just_the_species(chosen: Choice, herd: [Design]) -> Bool {
     and every at, entry in chosen.entries { identical(entry, Entry { species: herd[at].species }) }
 }
 
-fn chosen_designs(seed: Int, chosen: Choice) -> List<Design> {
+// An animal for each entry, with the coats shared out among them.
+fn chosen_herd(seed: Int, chosen: Choice) -> List<Design> {
   claim result.size == chosen.entries.size
   claim every at, entry in chosen.entries {
-    is_as_asked(result[at], entry, design_of(entry.seed else seed, entry.species))
+    is_as_asked(result[at], entry, seeds_own(entry.seed else seed, entry.species))
   }
 
   claim are_all_different(result)
 
   // Listing just the usual herd's species, in their usual order, gives that very herd.
-  claim if lists_just_the_species(chosen, designs(seed)) {
-    every at, usual in designs(seed) { identical(result[at], usual) }
+  claim if lists_just_the_species(chosen, usual_herd(seed)) {
+    every at, usual in usual_herd(seed) { identical(result[at], usual) }
   }
 
-  wanted = chosen.entries.map(entry => design_for(seed, entry))
+  wanted = chosen.entries.map(entry => entry_in_own_colors(seed, entry))
   given = give_out(List.filled_by(wanted.size, at => {
     Request { named: chosen.entries[at].coat, own: wanted[at].palette.coat }
   }))
@@ -113,16 +116,17 @@ fn chosen_designs(seed: Int, chosen: Choice) -> List<Design> {
   })
 }
 
+// The chosen herd, or else the usual one, with every animal's walk drawn.
 pub fn invent(seed: Int, chosen: Choice? = none) -> List<Animal> uses nothing {
   claim if chosen is none { 5 <= result.size <= 7 }
   claim if chosen is some(list) {
     result.size == list.entries.size and every at, entry in list.entries {
-      is_as_asked(result[at].design, entry, design_of(entry.seed else seed, entry.species))
+      is_as_asked(result[at].design, entry, seeds_own(entry.seed else seed, entry.species))
     }
   }
 
   claim are_all_different(result.map(animal => animal.design))
 
-  herd = if chosen is some(list) { chosen_designs(seed, list) } else { designs(seed) }
+  herd = if chosen is some(list) { chosen_herd(seed, list) } else { usual_herd(seed) }
   parallel.map(herd, design => Animal(design))
 }

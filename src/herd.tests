@@ -1,5 +1,5 @@
 test "a herd has five to seven animals, of different species and coats" (seed: Int) {
-  herd = designs(seed)
+  herd = usual_herd(seed)
   expect 5 <= herd.size <= 7
   expect Set.of(herd.map(design => design.species)).size == herd.size
   expect Set.of(herd.map(design => design.palette.coat)).size == herd.size
@@ -7,32 +7,32 @@ test "a herd has five to seven animals, of different species and coats" (seed: I
 }
 
 test "a seed always gives the same herd, and the next seed gives another" (seed: i32) {
-  expect designs(seed) == designs(seed)
-  expect designs(seed) != designs(Int(seed) + 1)
+  expect usual_herd(seed) == usual_herd(seed)
+  expect usual_herd(seed) != usual_herd(Int(seed) + 1)
 }
 
 test "every ending turns up" {
   var endings = Set<Text>()
   for seed in 0..40 {
-    endings.extend(designs(seed).map(design => design.ending.passes_for))
+    endings.extend(usual_herd(seed).map(design => design.ending.passes_for))
   }
 
   expect endings.size == Species.all.sum(species => species.endings().size)
 }
 
 test "a seed's animal of a species is the one in its usual herd" (seed: Int) {
-  for usual in designs(seed) { expect design_of(seed, usual.species) == usual }
+  for usual in usual_herd(seed) { expect seeds_own(seed, usual.species) == usual }
 }
 
 // The seed's animals that aren't in its usual herd.
 fn absentees(seed: Int) -> List<Design> {
   Species.all
-    .map(species => design_of(seed, species))
-    .filter(design => not designs(seed).has(design))
+    .map(species => seeds_own(seed, species))
+    .filter(design => not usual_herd(seed).has(design))
 }
 
 test "no two of a seed's ten animals have the same proportions" (seed: Int) {
-  hands = Species.all.map(species => design_of(seed, species).hand)
+  hands = Species.all.map(species => seeds_own(seed, species).hand)
   for hand in hands { expect hands.count(other => other == hand) == 1 }
 }
 
@@ -49,22 +49,23 @@ test "the animals that aren't in a usual herd have the usual variety" {
   }
 }
 
-fn listed(seed: Int, list: Str) -> List<Design> { chosen_designs(seed, Choice.parse(list)) }
+fn listed(seed: Int, list: Str) -> List<Design> { chosen_herd(seed, Choice.parse(list)) }
 
 test "listing a usual herd's species gives that herd" (seed: Int) {
-  expect listed(seed, designs(seed).map(design => design.species.name).join(",")) == designs(seed)
+  expect listed(seed, usual_herd(seed).map(design => design.species.name).join(","))
+    == usual_herd(seed)
 }
 
 test "an entry takes the animal of its own seed, or else that of the herd's" (seed: Int, own: Int) {
-  expect listed(seed, "lion:{own},horse")[0] == design_of(own, :lion)
-  expect listed(seed, "horse,lion:{own}")[0] == design_of(seed, :horse)
+  expect listed(seed, "lion:{own},horse")[0] == seeds_own(own, :lion)
+  expect listed(seed, "horse,lion:{own}")[0] == seeds_own(seed, :horse)
 }
 
 test "of two yellow animals, the later one turns green" {
-  horse = design_of(6, :horse)
+  horse = seeds_own(6, :horse)
   expect horse.palette == Palette { coat: :yellow, trim: :blue }
   expect listed(6, "lion:16,horse")
-    == [design_of(16, :lion), Design { ..horse, palette: Palette { coat: :green, trim: :violet } }]
+    == [seeds_own(16, :lion), Design { ..horse, palette: Palette { coat: :green, trim: :violet } }]
 }
 
 test "an animal is the same alone as in any company" (seed: Int, other_seed: Int) {

@@ -1,5 +1,4 @@
 // The whole migration, presented as an architect's model.
-import random
 import shading { Rgb, Vec2, Vec3, vec2, vec3 }
 import ./animal { Animal }
 import ./annotation { Note }
@@ -8,6 +7,7 @@ import ./picture { Picture }
 import ./route { Route }
 import ./solids { Cutout, Scene, Solid }
 import ./sprite { Mark, Spot, Sprite, cell_width, ground_row }
+import ./streams
 import ./street
 import ./studio { Camera }
 
@@ -66,7 +66,7 @@ fn cut_outs(animal: Animal, way: Route, herd_size: Int) -> List<Solid> {
 }
 
 fn routes_for(seed: Int, herd: [Animal]) -> List<Route> {
-  var rng = random.stream(seed, 1)  // The herd itself was invented from stream 0.
+  var rng = streams.start(seed, :routes)
   route.plan(herd.size, edit rng)
 }
 

@@ -1,3 +1,4 @@
+import random
 import ./animal { Design }
 import ./choice { Choice }
 import ./hand { Hand }
@@ -11,7 +12,7 @@ import ./species { Species }
 // Between them, these seeds have herds of each size.
 const seeds = [1, 2, 17]
 
-expect Set.of(seeds.map(seed => herd.designs(seed).size)).size == 3
+expect Set.of(seeds.map(seed => herd.usual_herd(seed).size)).size == 3
 
 test "the camera can see every arrival's eye, though it's under the bench" {
   seed = each(seeds)
@@ -102,7 +103,7 @@ test "every ending's stages fit their rooms, drawn by the longest hand or the ta
     Hand { body: vec2(0.92, 1.15), legs: 1.25, neck: 1.18, head: 1.22, wobble: 500 },
   )
   for ending in species.endings() {
-    check_fits_its_rooms(Animal(Design { ..herd.designs(1)[0], species, ending, hand }))
+    check_fits_its_rooms(Animal(Design { ..herd.usual_herd(1)[0], species, ending, hand }))
   }
 }
 
@@ -157,7 +158,7 @@ test "an animal stands five times in a herd of up to four, and twice in a larger
 }
 
 test "every ending's label can be lettered, and one of them is Horse, revised" {
-  sample = herd.designs(1)[0]
+  sample = herd.usual_herd(1)[0]
   labels = Species.all.flat_map(
     species => species.endings().map(ending => Design { ..sample, species, ending }.label())
   )

@@ -7,7 +7,7 @@ test "the pavement ends at its edges" {
 }
 
 test "every footprint is printed beside the route, in its own colour" {
-  walker = Animal(herd.designs(1)[0])
+  walker = Animal(herd.usual_herd(1)[0])
   footprints = walker.arrival().ledger.footprints
   length = F32(footprints.size) * 5.5
   var floor = Paving()
@@ -26,7 +26,7 @@ test "every footprint is printed beside the route, in its own colour" {
 }
 
 test "a pencil line is left around the original drawing, facing the way that it went" {
-  walker = Animal(herd.designs(1)[0])
+  walker = Animal(herd.usual_herd(1)[0])
   (middle, facing) = (each(F32(72), 500), each(F32(1), -1))
   var floor = Paving()
   floor.add_journey(walker, Route {

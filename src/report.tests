@@ -139,7 +139,7 @@ test "any saved sheet is warned of if, and only if, its animal is hard to see" (
   offsets: [Offset; 3],
 ) with scenarios {
   set_time_limit(120s)
-  design = herd.designs(seed)[0]
+  design = herd.usual_herd(seed)[0]
   chalk = design.palette.color(Mark { stick, pressure: :hard }, usual_background)
   background = Color {
     red: offset_by(chalk.red, offsets[0]),

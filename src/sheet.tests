@@ -139,7 +139,7 @@ test "so does one by the most generous hand, or the meanest" {
 
 test "so does any animal that a seed invents, in its own colours" (seed: Int) {
   set_time_limit(120s)
-  check_sheet(herd.designs(seed)[0])
+  check_sheet(herd.usual_herd(seed)[0])
 }
 
 test "so does a chosen animal that isn't in its seed's usual herd, or has a new ending and coat" {
@@ -170,7 +170,7 @@ test "a whisker, a tail and a plume are there all through a walking loop" {
     (132, Species.peacock, 91, 23),
   )
   design =
-    herd.designs(seed).first_where(design => design.species == species) else panic("it's there")
+    herd.usual_herd(seed).first_where(design => design.species == species) else panic("it's there")
   sheet = draw(Animal(design), usual_background)
   for column in 0..12 {
     expect chalk_in(sheet, 2, column)
