@@ -2,6 +2,7 @@
 import shading { Rgb, Vec2, Vec3, vec2, vec3 }
 import ./animal { Animal }
 import ./annotation { Note }
+import ./layout { Lane }
 import ./paving { Paving }
 import ./picture { Picture }
 import ./route { Route }
@@ -48,21 +49,24 @@ fn stand_for(row: Int, last_row: Int, way: Route) -> Vec2 {
   way.at(shading.mix(0.14, 1, F32(row - 1) / F32(last_row - 1)))
 }
 
-// Each animal is shown as it set off and as it arrived, and in a small herd at every stage between.
-// All but the arrival are in a paler card.
-fn cut_outs(animal: Animal, way: Route, herd_size: Int) -> List<Solid> {
+// An animal is always shown as it set off and as it arrived. The arrival faces right. The others
+// face the way that it set off, and are in a paler card.
+fn cut_outs(animal: Animal, way: Route, lane: Lane) -> List<Solid> {
   (palette, last_row) = (animal.design.palette, animal.stages.size - 1)
-  on_the_way = if route.is_small_herd(herd_size) { last_row - 1 } else { 1 }
-  var cards = List<Solid>()
-  for row in 1..=on_the_way {
-    frame = animal.stages[row].frames[mid_stride]
-    cards.push(cut_out(frame, stand_for(row, last_row, way), way.heading(0).x < 0, mark => {
-      palette.on_card(mark).mix(street.card, if mark.stick == :pupil { 0 } else { 0.15 })
-    }))
+  rows: List<Int> = if lane.shows_every_stage {
+    List.filled_by(last_row, at => at + 1)
+  } else {
+    [1, last_row]
   }
 
-  arrival = animal.arrival().frames[mid_stride]
-  cards + [cut_out(arrival, way.at(1), false, mark => palette.on_card(mark))]
+  rows.map(row => {
+    (frame, is_arrival) = (animal.stages[row].frames[mid_stride], row == last_row)
+    faces_left = not is_arrival and way.heading(0).x < 0
+    cut_out(frame, stand_for(row, last_row, way), faces_left, mark => {
+      paleness: F32 = if is_arrival or mark.stick == :pupil { 0 } else { 0.15 }
+      palette.on_card(mark).mix(street.card, paleness)
+    })
+  })
 }
 
 fn routes_for(seed: Int, herd: [Animal]) -> List<Route> {
@@ -72,7 +76,10 @@ fn routes_for(seed: Int, herd: [Animal]) -> List<Route> {
 
 fn scene_for(herd: [Animal], routes: [Route]) -> Scene {
   var pieces = street.solids()
-  for at, animal in herd { pieces.append(cut_outs(animal, routes[at], herd.size)) }
+  for at, animal in herd {
+    pieces.append(cut_outs(animal, routes[at], Lane(at, herd.size)))
+  }
+
   Scene(pieces)
 }
 
@@ -80,13 +87,6 @@ fn scene_for(herd: [Animal], routes: [Route]) -> Scene {
 fn on_arrival(spot: Spot, way: Route) -> Vec3 {
   Vec3.of(way.at(1), 0)
     + vec3(F32(spot.x - cell_width / 2) + 0.5, 0, F32(ground_row - spot.y) + 0.5)
-}
-
-// The labels go down in steps above the bench, so that no leader line crosses another's words. The
-// bench slopes down the picture, and a small herd doesn't reach its low end, so nor do the labels.
-fn baseline_for(at: Int, count: Int) -> F32 {
-  if route.is_small_herd(count) { return 62 + 294 * route.along_bench(at, count) }
-  62 + 294 * F32(at) / F32(count - 1)
 }
 
 fn notes_for(herd: [Animal], routes: [Route]) -> List<Note> {
@@ -99,7 +99,7 @@ fn notes_for(herd: [Animal], routes: [Route]) -> List<Note> {
     Note {
       heading: design.label(),
       detail: "Now {design.ending.passes_for}. {ledger.left} of {ledger.start} pixels",
-      baseline: baseline_for(at, herd.size),
+      baseline: Lane(at, herd.size).label_baseline,
       subject: page.project(above_head),
     }
   })

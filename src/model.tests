@@ -73,7 +73,7 @@ test "a small herd's labels are above the bench, however far forward an arrival'
     var rng = random.new(count)
     for at, way in route.plan(count, edit rng) {
       subject = page.project(on_arrival(Spot { x: 100, y: 40 }, way))
-      note = Note { heading: "", detail: "", baseline: baseline_for(at, count), subject }
+      note = Note { heading: "", detail: "", baseline: Lane(at, count).label_baseline, subject }
       ray = page.ray_through(vec2(note.bounds().0.x, note.bounds().1.y + 20))
       expect scene.hit(ray) is some(hit) and ray.at(hit.distance).z < -40  // That's the table.
     }
@@ -153,7 +153,7 @@ test "nothing in the model hides any of an eye, even with tall animals in front 
 test "an animal stands five times in a herd of up to four, and twice in a larger one" {
   lions = listed(1, "lion")
   way = routes_for(1, lions)[0]
-  expect [1, 2, 3, 4, 5, 6, 7].map(count => cut_outs(lions[0], way, count).size)
+  expect [1, 2, 3, 4, 5, 6, 7].map(count => cut_outs(lions[0], way, Lane(0, count)).size)
     == [5, 5, 5, 5, 2, 2, 2]
 }
 

@@ -2,6 +2,7 @@
 import math { tau }
 import random { Rng }
 import shading { Vec2, vec2 }
+import ./layout { Lane }
 import ./street { shelter_high, shelter_low }
 
 pub data Route {
@@ -40,44 +41,35 @@ fn among(points: [Vec2], share: F32) -> Vec2 {
   points[before].mix(points[before + 1], position - F32(before))
 }
 
-// A small herd has all its walking stages stood along its routes, which have to leave room for
-// them.
-pub fn is_small_herd(count: Int) -> Bool { count <= 4 }
-
-// How far along the bench an animal's place is, from 0 to 1.
-pub fn along_bench(lane: Int, count: Int) -> F32 { (F32(lane) + 0.5) / F32(count) }
-
 // A route for each of `count` animals, in the order that they stand in under the bench.
 pub fn plan(count: Int, edit rng: Rng) -> List<Route> {
   var routes = List<Route>()
-  for lane in 0..count {
+  for at in 0..count {
+    lane = Lane(at, count)
     nudge = vec2(F32(rng.between(-12, 12)), F32(rng.between(-10, 10)))
     place = vec2(
-      shading.mix(shelter_low.x + 22, shelter_high.x - 22, along_bench(lane, count)),
-      shelter_low.y + 42 + F32(lane % 2) * 16,
+      shading.mix(shelter_low.x + 22, shelter_high.x - 22, lane.along_bench),
+      shelter_low.y + 42 + F32(at % 2) * 16,
     )
 
-    routes.push(
-      if is_small_herd(count) {
-        keeping_apart(along_bench(lane, count), nudge, place, edit rng)
-      } else {
-        drawing_together(F32(lane) / F32(count - 1), nudge, place, edit rng)
-      }
-    )
+    routes.push(match lane.track {
+      :keeping_apart => keeping_apart(lane.along_bench, nudge, place, edit rng)
+      :drawing_together(across_herd) => drawing_together(across_herd, nudge, place, edit rng)
+    })
   }
 
   routes
 }
 
 // The tracks draw together in front of the bench, and part again to find room under it.
-fn drawing_together(side: F32, nudge: Vec2, place: Vec2, edit rng: Rng) -> Route {
-  drawn_at = among(drawing_line, side) + nudge
-  gathering = vec2(660 + 250 * side, 300 - 60 * side)
-  heading = vec2(shading.sign(gathering.x - drawn_at.x), side * 0.9 - 0.25)
+fn drawing_together(across_herd: F32, nudge: Vec2, place: Vec2, edit rng: Rng) -> Route {
+  drawn_at = among(drawing_line, across_herd) + nudge
+  gathering = vec2(660 + 250 * across_herd, 300 - 60 * across_herd)
+  heading = vec2(shading.sign(gathering.x - drawn_at.x), across_herd * 0.9 - 0.25)
   start = drawn_at + vec2(heading.x * 46, -22)
   controls = [
     start,
-    start + heading * (190 - 110 * side),
+    start + heading * (190 - 110 * across_herd),
     gathering,
     gathering + vec2(30, 90),
     place - vec2(0, 110),
@@ -98,14 +90,15 @@ const courses = [
   Course { drawing: vec2(530, 58), first_bend: vec2(860, 15), last_bend: vec2(1090, 120) },
 ]
 
-fn keeping_apart(along: F32, nudge: Vec2, place: Vec2, edit rng: Rng) -> Route {
-  (first, last) = (along_bench(0, courses.size), along_bench(courses.size - 1, courses.size))
-  side = (along - first) / (last - first)
-  drawn_at = among(courses.map(course => course.drawing), side) + nudge
+fn keeping_apart(along_bench: F32, nudge: Vec2, place: Vec2, edit rng: Rng) -> Route {
+  // This is 0 for a place where the first course ends, and 1 for one where the last does.
+  (first, last) = (Lane(0, courses.size), Lane(courses.size - 1, courses.size))
+  among_courses = (along_bench - first.along_bench) / (last.along_bench - first.along_bench)
+  drawn_at = among(courses.map(course => course.drawing), among_courses) + nudge
   controls = [
     drawn_at + vec2(46, -22),
-    among(courses.map(course => course.first_bend), side),
-    among(courses.map(course => course.last_bend), side),
+    among(courses.map(course => course.first_bend), among_courses),
+    among(courses.map(course => course.last_bend), among_courses),
     place - vec2(0, 110),
     place,
   ]
