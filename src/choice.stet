@@ -1,8 +1,7 @@
 // The list that chooses a herd, such as "giraffe:duck:yellow,horse,lion:41".
+import ./layout { largest_herd }
 import ./palette { Chalk }
 import ./species { Ending, Species }
-
-const most_entries = 7
 
 pub data Entry { species: Species, ending: Ending? = none, coat: Chalk? = none, seed: Int? = none }
 
@@ -25,7 +24,7 @@ pub fn Choice.parse(list: Str) -> Choice {
   if list.is_empty() { fail Refusal { message: "the list is empty" } }
 
   texts = list.split(',').list()
-  if texts.size > most_entries {
+  if texts.size > largest_herd {
     fail Refusal { message: "the list has {texts.size} entries, and can't have more than seven" }
   }
 

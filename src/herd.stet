@@ -5,12 +5,12 @@ import ./animal { Animal, Design }
 import ./choice { Choice, Entry }
 import ./coats { Request, give_out }
 import ./hand { Hand }
+import ./layout { largest_herd }
 import ./palette { Chalk, Palette }
 import ./species { Species }
 import ./streams
 
-pub const smallest = 5
-pub const largest = 7
+const smallest_usual_herd = 5
 
 // No two animals share a species, which names their sheets, or a coat, which tells their tracks
 // apart.
@@ -28,7 +28,7 @@ pub fn usual_herd(seed: Int) -> List<Design> {
   claim are_all_different(result)
 
   var rng = streams.start(seed, :usual_herd), herd = List<Design>()
-  size = rng.between(smallest, largest)
+  size = rng.between(smallest_usual_herd, largest_herd)
   coats = rng.sample(Chalk.all, size)
   kinds = rng.sample(Species.all, size)
   for at, species in kinds {

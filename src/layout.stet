@@ -6,6 +6,9 @@
 // - A large herd is only shown setting off and arriving, so its tracks can draw together. Its
 //   labels need all the height that there is.
 
+// Seven arrivals fill the bench. An eighth would crowd them closer than route.tests allows.
+pub const largest_herd = 7
+
 const largest_small_herd = 4
 
 // `across_herd` is 0 for the first animal and 1 for the last.

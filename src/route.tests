@@ -1,7 +1,7 @@
-import ./herd
+import ./layout { largest_herd }
 import ./street { bystander, pavement_size }
 
-type HerdSize = Int where 1 <= it <= herd.largest
+type HerdSize = Int where 1 <= it <= largest_herd
 
 fn routes_for(seed: Int, count: Int) -> List<Route> {
   var rng = random.new(seed)
