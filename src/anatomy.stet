@@ -67,7 +67,7 @@ fn Sketch.put_in_front(edit self, stick: Stick, style: Style, take shapes: List<
   @in_front.push(Layer { stick, style, shapes })
 }
 
-fn Sketch.neck_base(self) -> Vec2 { @body.at(0.62, 0.2) }
+fn neck_base(body: Frame) -> Vec2 { body.at(0.62, 0.2) }
 
 // Goes from -1 to 1 and back, `times` times in each loop. It's 0 for an animal that's standing.
 fn swing(stride: F32?, times: F32, lag: F32) -> F32 {
@@ -146,7 +146,7 @@ fn Sketch.new(anatomy: Anatomy, pose: Pose, scale: F32) -> Sketch {
   neck = shading.direction(anatomy.neck_angle * tau / 360 + pose.gaze * 0.2) * anatomy.neck_length
   forward = shading.direction(pose.gaze) * anatomy.head
   head = Frame {
-    center: body.at(0.62, 0.2) + neck + vec2(nod, 0),
+    center: neck_base(body) + neck + vec2(nod, 0),
     forward,
     up: vec2(-forward.y, forward.x),
   }
@@ -158,7 +158,7 @@ pub fn Anatomy.figure(self, pose: Pose, scale: F32 = 1) -> Figure {
   var sketch = Sketch.new(self, pose, scale)
   sketch.torso = [
     :oval(sketch.body.center, @body),
-    :stroke(sketch.neck_base(), sketch.head.center, @neck_width * 1.3, @neck_width * 0.9),
+    :stroke(neck_base(sketch.body), sketch.head.center, @neck_width * 1.3, @neck_width * 0.9),
     disc(sketch.head.center, @head),
   ]
 

@@ -118,7 +118,7 @@ fn Sketch.add_markings(edit self, markings: Markings) {
       steps = (@anatomy.neck_length / 8).floor().to_int() else panic("a neck is finite")
       on_body + List.filled_by(max(steps - 1, 0), i => {
         disc(
-          @neck_base().mix(@head.center, F32(i + 1) / F32(steps)) + vec2(F32(i % 2) * 2 - 1, 0),
+          neck_base(body).mix(@head.center, F32(i + 1) / F32(steps)) + vec2(F32(i % 2) * 2 - 1, 0),
           2.2,
         )
       })

@@ -151,10 +151,12 @@ pub fn Figure.peeled(self, share: F32) -> Figure {
   Figure { ..self, fold: Fold { height: high.y * (1 - share), stretch } }
 }
 
-fn center_of(spot: Spot) -> Vec2 {
+// The middle of a pixel, measured from the ground in the middle of its cell.
+pub fn center_of(spot: Spot) -> Vec2 {
   vec2(F32(spot.x - sprite.cell_width / 2) + 0.5, F32(sprite.ground_row - spot.y) + 0.5)
 }
 
+// The pixel of the cell that a point is in. This undoes `center_of`.
 fn spot_at(point: Vec2) -> Spot {
   Spot {
     x: sprite.cell_width / 2 + (point.x.floor().to_int() else panic("a figure is finite")),

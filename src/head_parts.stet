@@ -149,7 +149,7 @@ fn Sketch.add_mane(edit self, mane: Mane) {
       @put_in_front(:coat, :outlined, [head.disc(0, 0, 1)])
     }
     :crest => {
-      (base, top) = (@neck_base(), head.at(-0.2, 0.4))
+      (base, top) = (neck_base(@body), head.at(-0.2, 0.4))
       length = @anatomy.neck_width + 5
       tufts = List.filled_by(6, i => {
         root = base.mix(top, 0.3 + F32(i) * 0.14)

@@ -149,15 +149,12 @@ pub fn Pen.draw(self, edit picture: Picture, paths: [List<Vec2>]) {
     for point in path { (low, high) = (low.min(point - 1), high.max(point + 1)) }
   }
 
-  (right, bottom) = (picture.width, picture.height)
-  for y in (low.y - @weight).to_int_clamped(0, bottom)..(high.y + @weight).to_int_clamped(
-    0,
-    bottom,
-  ) {
-    for x in (low.x - @weight).to_int_clamped(0, right)..(high.x + @weight).to_int_clamped(
-      0,
-      right,
-    ) {
+  left = (low.x - @weight).to_int_clamped(0, picture.width)
+  right = (high.x + @weight).to_int_clamped(0, picture.width)
+  top = (low.y - @weight).to_int_clamped(0, picture.height)
+  bottom = (high.y + @weight).to_int_clamped(0, picture.height)
+  for y in top..bottom {
+    for x in left..right {
       distance = distance_to(paths, vec2(F32(x) + 0.5, F32(y) + 0.5))
       ink = shading.saturate(@weight / 2 + 0.5 - distance)
       if ink > 0 { picture.set(x, y, picture.at(x, y).mix(@color, ink)) }

@@ -2,6 +2,7 @@
 import shading { Rgb, Vec2, Vec3, vec2, vec3 }
 import ./animal { Animal }
 import ./annotation { Note }
+import ./figure
 import ./layout { Lane }
 import ./paving { Paving }
 import ./picture { Picture }
@@ -85,8 +86,8 @@ fn scene_for(herd: [Animal], routes: [Route]) -> Scene {
 
 // Where a pixel of an animal's cut-out is, once it's under the bench.
 fn on_arrival(spot: Spot, way: Route) -> Vec3 {
-  Vec3.of(way.at(1), 0)
-    + vec3(F32(spot.x - cell_width / 2) + 0.5, 0, F32(ground_row - spot.y) + 0.5)
+  offset = figure.center_of(spot)
+  Vec3.of(way.at(1), 0) + vec3(offset.x, 0, offset.y)
 }
 
 fn notes_for(herd: [Animal], routes: [Route]) -> List<Note> {

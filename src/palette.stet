@@ -24,7 +24,7 @@ pub fn Chalk.turned(self, places: Int) -> Chalk {
 // A sheet's background, unless another is asked for.
 pub const usual_background = hex(0x33363d)
 
-pub const pupil_color = hex(0x08080c)
+const pupil_color = hex(0x08080c)
 
 // The two sticks that an animal is drawn with.
 pub data Palette { coat: Chalk, trim: Chalk }

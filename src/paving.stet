@@ -72,14 +72,14 @@ fn Paving.thread(edit self, route: Route, color: Rgb) {
   }
 }
 
-fn spot_at(point: Vec2) -> Spot {
+fn rounded_down(point: Vec2) -> Spot {
   Spot { x: point.x.floor().to_int_clamped(), y: point.y.floor().to_int_clamped() }
 }
 
 fn Paving.stamp(edit self, footprint: Footprint, center: Vec2, heading: Vec2, color: Rgb) {
   middle = vec2(footprint_side, footprint_side) / 2
   @ink(center, footprint_side, color, offset => {
-    footprint.pixels.has(spot_at(vec2(offset.dot(heading), heading.cross(offset)) + middle))
+    footprint.pixels.has(rounded_down(vec2(offset.dot(heading), heading.cross(offset)) + middle))
   })
 }
 
@@ -90,6 +90,6 @@ fn Paving.outline(edit self, drawing: Sprite, route: Route) {
   edge = drawing.edge()
   facing = shading.sign(route.heading(0).x)
   @ink(route.drawn_at, cell_width / 2, pencil, offset => {
-    edge.has(spot_at(vec2(cell_width / 2 + offset.x * facing, ground_row - 40 - offset.y)))
+    edge.has(rounded_down(vec2(cell_width / 2 + offset.x * facing, ground_row - 40 - offset.y)))
   })
 }

@@ -94,7 +94,7 @@ pub type Sprite { pub readonly eye: Eye, pub readonly grains: List<Grain> }
 
 spec fn touches(a: Spot, b: Spot) -> Bool { (a.x - b.x).abs() + (a.y - b.y).abs() == 1 }
 
-pub fn is_drawable(spot: Spot) -> Bool { 0 < spot.x < cell_width - 1 and 0 < spot.y <= ground_row }
+fn is_drawable(spot: Spot) -> Bool { 0 < spot.x < cell_width - 1 and 0 < spot.y <= ground_row }
 
 type Side = left | right | above | below
 

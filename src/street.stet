@@ -13,9 +13,8 @@ pub const slab_side = 80
 pub const shelter_low = vec2(540, 455)
 pub const shelter_high = vec2(1060, 570)
 
-// Where the scale figure stands, and its height.
+// Where the scale figure stands.
 pub const bystander = vec3(1090, 22, 0)
-pub const bystander_height: F32 = 40
 
 pub const card = srgb(0xfbfaf7)
 const road_card = srgb(0xdcdcda)
@@ -131,20 +130,19 @@ fn lamp_post(foot: Vec3) -> List<Solid> {
 
 // It has its back to the migration, and is looking at its telephone.
 fn figure() -> List<Solid> {
-  unit = bystander_height / 40
-  hip = bystander + vec3(0, 0, 19.5) * unit
-  shoulder = bystander + vec3(0.6, 0, 30.5) * unit
-  elbow = shoulder + vec3(2, -3.4, -6.5) * unit
-  hand = shoulder + vec3(8, -1, -3) * unit
+  hip = bystander + vec3(0, 0, 19.5)
+  shoulder = bystander + vec3(0.6, 0, 30.5)
+  elbow = shoulder + vec3(2, -3.4, -6.5)
+  hand = shoulder + vec3(8, -1, -3)
   [
-    :rod(bystander + vec3(-2.6, -1, 0) * unit, hip, 1.5 * unit, graphite),
-    :rod(bystander + vec3(3, 1, 0) * unit, hip, 1.5 * unit, graphite),
-    :ball(hip, 3 * unit, graphite),
-    :rod(hip, shoulder, 3 * unit, graphite),
-    :ball(shoulder, 3 * unit, graphite),
-    :rod(shoulder, elbow, 1.1 * unit, graphite),
-    :rod(elbow, hand, 1.1 * unit, graphite),
-    block(hand, vec3(1.2, 2, 3.4) * unit, graphite),
-    :ball(shoulder + vec3(2.2, 0, 6) * unit, 2.8 * unit, graphite),
+    :rod(bystander + vec3(-2.6, -1, 0), hip, 1.5, graphite),
+    :rod(bystander + vec3(3, 1, 0), hip, 1.5, graphite),
+    :ball(hip, 3, graphite),
+    :rod(hip, shoulder, 3, graphite),
+    :ball(shoulder, 3, graphite),
+    :rod(shoulder, elbow, 1.1, graphite),
+    :rod(elbow, hand, 1.1, graphite),
+    block(hand, vec3(1.2, 2, 3.4), graphite),
+    :ball(shoulder + vec3(2.2, 0, 6), 2.8, graphite),
   ]
 }

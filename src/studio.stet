@@ -91,12 +91,7 @@ pub fn photograph(scene: Scene, camera: Camera, paint: pure fn(Vec3, Hit) -> Rgb
     encoded(total / F32(subpixels.size))
   }))
 
-  var picture = Picture(camera.width, camera.height, encoded(shading.black))
-  for y, row in rows {
-    for x, color in row { picture.set(x, y, color) }
-  }
-
-  picture
+  Picture.filled_by(camera.width, camera.height, (x, y) => rows[y][x])
 }
 
 fn encoded(light: Rgb) -> Color {
