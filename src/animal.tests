@@ -1,24 +1,16 @@
-import random
 import ./anatomy { Feet }
-import ./choice { Choice }
-import ./herd
+import ./samples { animals_listed, sample_animal, sample_of }
 import ./sprite { Spot, Stick }
 
-fn invented(species: Species, ending: Ending, seed: Int) -> Animal {
-  var rng = random.new(seed)
-  palette = Palette { coat: :blue, trim: :pink }
-  Animal(Design { species, ending, hand: Hand.invent(edit rng), palette })
-}
-
 test "the elephant's stages tell its story" {
-  elephant = invented(:elephant, Species.elephant.endings()[0], 1)
+  elephant = sample_of(:elephant)
   expect elephant.stages[1..4].map(stage => stage.caption)
     == ["Sets off", "Gives up its ears", "Gives up its trunk"]
   expect elephant.arrival().ledger.left * 2 < elephant.arrival().ledger.start
 }
 
 test "a lion leaves its mane on the pavement" {
-  lion = invented(:lion, Species.lion.endings()[0], 1)
+  lion = sample_of(:lion)
   (before, after) = (lion.stages[1].ledger.footprints, lion.stages[2].ledger.footprints)
   in_trim = after[before.size..].filter(footprint => footprint.stick == :trim)
   expect in_trim.sum(footprint => footprint.pixels.size) > 300
@@ -27,7 +19,7 @@ test "a lion leaves its mane on the pavement" {
 fn top_of(frame: Sprite) -> Int? { frame.grains.map(grain => grain.spot.y).min() }
 
 test "an animal rises from the pavement, looks up, and looks ahead again" {
-  frames = invented(:giraffe, Species.giraffe.endings()[0], 1).stages[0].frames
+  frames = sample_of(:giraffe).stages[0].frames
   for at in 1..=5 {
     expect top_of(frames[at]) is some(now)
       and top_of(frames[at - 1]) is some(before)
@@ -39,7 +31,7 @@ test "an animal rises from the pavement, looks up, and looks ahead again" {
 }
 
 test "a giraffe's track turns from hooves to webs" {
-  footprints = invented(:giraffe, Species.giraffe.endings()[0], 1).arrival().ledger.footprints
+  footprints = sample_of(:giraffe).arrival().ledger.footprints
   expect footprints.first()?.pixels == Footprint.of(:hooves, :coat).pixels
   expect footprints.last()?.pixels == Footprint.of(:webs, :coat).pixels
 }
@@ -48,11 +40,14 @@ fn anatomy_in(ending: Ending, row: Int) -> Anatomy {
   if row < 2 { ending.whole } else { ending.sacrifices[row - 2].after }
 }
 
+fn scale_in(design: Design, row: Int) -> F32 {
+  design.hand.scale_for(design.ending.whole) * (1 - wear * F32(row))
+}
+
 // What a frame is meant to be a picture of.
 fn figure_for(design: Design, row: Int, column: Int) -> Figure {
   Design { ending, hand, .. } = design
-  anatomy = anatomy_in(ending, row)
-  scale = hand.scale_for(ending.whole) * (1 - wear * F32(row))
+  (anatomy, scale) = (anatomy_in(ending, row), scale_in(design, row))
   if row > 0 {
     return hand.figure(anatomy, scale, Pose { stride: F32(column) / 12 })
   }
@@ -75,7 +70,7 @@ fn is_near(chalk: Set<Spot>, spot: Spot) -> Bool {
 // With chalk to spare, a figure has all its parts. So a frame that has them too is only thinner.
 fn check_has_every_part(seed: Int, species: Species) {
   endings = species.endings()
-  walker = invented(species, endings[seed.floor_mod(endings.size)], seed)
+  walker = sample_animal(species, endings[seed.floor_mod(endings.size)], seed)
   for row, stage in walker.stages {
     for column, frame in stage.frames {
       drawn = Set.of(frame.grains.map(grain => grain.spot))
@@ -104,8 +99,7 @@ table print_size(feet: Feet) -> Int {
 // How many more pixels of trim the row above ends with than this row's animal has, standing still.
 fn trim_lost(walker: Animal, row: Int) -> Int {
   Design { ending, hand, .. } = walker.design
-  scale = hand.scale_for(ending.whole) * (1 - wear * F32(row))
-  standing = hand.figure(anatomy_in(ending, row), scale, Pose {})
+  standing = hand.figure(anatomy_in(ending, row), scale_in(walker.design, row), Pose {})
   (before, after) = (walker.stages[row - 1].frames[11], standing.draw(standing.area()))
   before.grains.count(grain => grain.mark.stick == :trim)
     - after.grains.count(grain => grain.mark.stick == :trim)
@@ -130,22 +124,22 @@ fn check_trim_prints(walker: Animal) {
 test "in all sixteen endings, trim leaves prints just when a whole print's worth has gone" {
   expect Species.all.sum(species => species.endings().size) == 16
   (species, seed) = (each(Species.all), each(1, 2, 3))
-  for ending in species.endings() { check_trim_prints(invented(species, ending, seed)) }
+  for ending in species.endings() { check_trim_prints(sample_animal(species, ending, seed)) }
 }
 
 test "and so it does by any hand" (seed: Int, species: Species) {
   set_time_limit(120s)
-  for ending in species.endings() { check_trim_prints(invented(species, ending, seed)) }
+  for ending in species.endings() { check_trim_prints(sample_animal(species, ending, seed)) }
 }
 
 test "a tassel that's one pixel short of a print leaves none" {
-  cat = herd.invent(1369, Choice.parse("lion:cat"))[0]
+  cat = animals_listed(1369, "lion:cat")[0]
   expect cat.stages[4].caption == "Gives up its tassel" and trim_lost(cat, 4) == 21
   expect new_prints(cat, 4) == List.filled(10, Stick.coat)
 }
 
 test "exactly a print's worth of trim leaves one" {
-  goat = herd.invent(0, Choice.parse("giraffe:goat"))[0]
+  goat = animals_listed(0, "giraffe:goat")[0]
   expect trim_lost(goat, 4) == print_size(:hooves)
   expect new_prints(goat, 4).count(stick => stick == :trim) == 1
 }

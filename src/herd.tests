@@ -49,39 +49,40 @@ test "the animals that aren't in a usual herd have the usual variety" {
   }
 }
 
-fn listed(seed: Int, list: Str) -> List<Design> { chosen_herd(seed, Choice.parse(list)) }
+fn designs_listed(seed: Int, list: Str) -> List<Design> { chosen_herd(seed, Choice.parse(list)) }
 
 test "listing a usual herd's species gives that herd" (seed: Int) {
-  expect listed(seed, usual_herd(seed).map(design => design.species.name).join(","))
+  expect designs_listed(seed, usual_herd(seed).map(design => design.species.name).join(","))
     == usual_herd(seed)
 }
 
 test "an entry takes the animal of its own seed, or else that of the herd's" (seed: Int, own: Int) {
-  expect listed(seed, "lion:{own},horse")[0] == seeds_own(own, :lion)
-  expect listed(seed, "horse,lion:{own}")[0] == seeds_own(seed, :horse)
+  expect designs_listed(seed, "lion:{own},horse")[0] == seeds_own(own, :lion)
+  expect designs_listed(seed, "horse,lion:{own}")[0] == seeds_own(seed, :horse)
 }
 
 test "of two yellow animals, the later one turns green" {
   horse = seeds_own(6, :horse)
   expect horse.palette == Palette { coat: :yellow, trim: :blue }
-  expect listed(6, "lion:16,horse")
+  expect designs_listed(6, "lion:16,horse")
     == [seeds_own(16, :lion), Design { ..horse, palette: Palette { coat: :green, trim: :violet } }]
 }
 
 test "an animal is the same alone as in any company" (seed: Int, other_seed: Int) {
   var rng = random.new(seed)
   entries = rng.sample(Species.all, 7).map(species => "{species.name}:{rng.between(-99, 99)}")
-  herd = listed(seed, entries.join(","))
+  herd = designs_listed(seed, entries.join(","))
   expect Set.of(herd.map(design => design.palette.coat)).size == 7
   for at, design in herd {
     alone = "{entries[at]}:{design.ending.word}:{design.palette.coat.name}"
-    expect listed(other_seed, alone) == [design]
+    expect designs_listed(other_seed, alone) == [design]
   }
 }
 
 test "an ending keeps an animal's colours and its first two stages" {
   species = each(Species.all.filter(species => species.endings().size > 1))
-  [one, other] = species.ending_words().map(word => Animal(listed(2, "{species.name}:{word}")[0]))
+  [one, other] = species.ending_words()
+      .map(word => Animal(designs_listed(2, "{species.name}:{word}")[0]))
     else panic("it has two")
   expect [one.design.ending.word, other.design.ending.word] == species.ending_words()
   expect one.design.palette == other.design.palette and one.stages[..2] == other.stages[..2]
@@ -89,7 +90,7 @@ test "an ending keeps an animal's colours and its first two stages" {
 }
 
 test "a new coat changes no shape and no count" {
-  (own, dyed) = (Animal(listed(2, "lion")[0]), Animal(listed(2, "lion:violet")[0]))
+  (own, dyed) = (Animal(designs_listed(2, "lion")[0]), Animal(designs_listed(2, "lion:violet")[0]))
   expect dyed.design.palette.coat == :violet and own.design.palette.coat != :violet
   expect dyed.stages == own.stages
 }

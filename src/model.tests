@@ -1,11 +1,12 @@
 import random
 import ./animal { Design }
-import ./choice { Choice }
 import ./hand { Hand }
 import ./herd
 import ./lettering { Pen }
 import ./palette { Chalk }
 import ./picture { Color, hex }
+import ./reader { from_feet }
+import ./samples { animals_listed, sample_design }
 import ./solids { Ray }
 import ./species { Species }
 
@@ -49,12 +50,10 @@ test "and so does every arrival of any seed" (seed: Int) {
   check_labels_are_clear(seed, herd.invent(seed))
 }
 
-fn listed(seed: Int, list: Str) -> List<Animal> { herd.invent(seed, Choice.parse(list)) }
-
 // An animal for each of the sixteen endings.
 fn every_ending(seed: Int) -> List<Animal> {
   Species.all.flat_map(species => {
-    species.ending_words().flat_map(word => listed(seed, "{species.name}:{word}"))
+    species.ending_words().flat_map(word => animals_listed(seed, "{species.name}:{word}"))
   })
 }
 
@@ -90,7 +89,8 @@ const rooms = [vec2(45, 84), vec2(43, 80), vec2(41, 83), vec2(38, 77), vec2(38, 
 fn check_fits_its_rooms(animal: Animal) {
   for at, room in rooms {
     for grain in animal.stages[at + 1].frames[mid_stride].grains {
-      expect (F32(grain.spot.x) - 63.5).abs() < room.x and 91.5 - F32(grain.spot.y) < room.y
+      offset = from_feet(grain.spot)
+      expect offset.x.abs() < room.x and offset.y < room.y
     }
   }
 }
@@ -103,13 +103,13 @@ test "every ending's stages fit their rooms, drawn by the longest hand or the ta
     Hand { body: vec2(0.92, 1.15), legs: 1.25, neck: 1.18, head: 1.22, wobble: 500 },
   )
   for ending in species.endings() {
-    check_fits_its_rooms(Animal(Design { ..herd.usual_herd(1)[0], species, ending, hand }))
+    check_fits_its_rooms(Animal(sample_design(species, ending, hand)))
   }
 }
 
 test "and so do those of any seed's animal" (seed: Int, species: Species) {
   set_time_limit(120s)
-  check_fits_its_rooms(listed(seed, species.name)[0])
+  check_fits_its_rooms(animals_listed(seed, species.name)[0])
 }
 
 test "in a small herd, the camera sees all of every stage's room" (seed: Int) {
@@ -132,17 +132,22 @@ test "in a small herd, the camera sees all of every stage's room" (seed: Int) {
   }
 }
 
+// Where a pixel of a cut-out is in the model. `facing` is 1 for right and -1 for left.
+fn in_model(spot: Spot, place: Vec2, facing: F32) -> Vec3 {
+  offset = from_feet(spot)
+  Vec3.of(place, 0) + vec3(offset.x * facing, 0, offset.y)
+}
+
 test "nothing in the model hides any of an eye, even with tall animals in front of low ones" {
   set_time_limit(120s)
-  animals = listed(5, "crocodile:hedgehog,giraffe:duck,stegosaurus,camel")
+  animals = animals_listed(5, "crocodile:hedgehog,giraffe:duck,stegosaurus,camel")
   few = animals[..each(1..=4)]
   routes = routes_for(5, few)
   (scene, camera) = (scene_for(few, routes), camera_for(usual_width))
   for at, animal in few {
     for stage, share in stands {
       for grain in animal.stages[stage + 1].frames[mid_stride].eye.grains() {
-        point = Vec3.of(routes[at].at(share), 0)
-          + vec3(F32(grain.spot.x) - 63.5, 0, 91.5 - F32(grain.spot.y))
+        point = in_model(grain.spot, routes[at].at(share), facing: 1)
         ray = camera.ray_through(camera.project(point))
         expect scene.hit(ray) is some(hit) and (ray.at(hit.distance) - point).length() < 0.1
       }
@@ -151,7 +156,7 @@ test "nothing in the model hides any of an eye, even with tall animals in front 
 }
 
 test "an animal stands five times in a herd of up to four, and twice in a larger one" {
-  lions = listed(1, "lion")
+  lions = animals_listed(1, "lion")
   way = routes_for(1, lions)[0]
   expect [1, 2, 3, 4, 5, 6, 7].map(count => cut_outs(lions[0], way, Lane(0, count)).size)
     == [5, 5, 5, 5, 2, 2, 2]
@@ -219,8 +224,7 @@ fn check_track(photo: Picture, scene: Scene, animal: Animal, way: Route) {
 
 // Where a pixel of a cut-out is in the picture.
 fn seen_at(spot: Spot, place: Vec2, facing: F32) -> Vec2 {
-  offset = vec3((F32(spot.x) - 63.5) * facing, 0, 91.5 - F32(spot.y))
-  camera_for(test_width).project(Vec3.of(place, 0) + offset)
+  camera_for(test_width).project(in_model(spot, place, facing))
 }
 
 fn check_cut_out(photo: Picture, frame: Sprite, coat: Chalk, place: Vec2, facing: F32) {
@@ -323,5 +327,5 @@ test "and so does every animal in a herd of one, or of four" {
     (13, "giraffe:violet:duck", "1 animal, 28 footprints."),
     (2, "giraffe:13,horse,lion:41,elephant", "4 animals, 238 footprints."),
   )
-  check_picture(seed, listed(seed, list), totals)
+  check_picture(seed, animals_listed(seed, list), totals)
 }

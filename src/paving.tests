@@ -1,4 +1,5 @@
 import ./herd
+import ./reader { from_feet }
 
 test "the pavement ends at its edges" {
   floor = Paving()
@@ -35,9 +36,9 @@ test "a pencil line is left around the original drawing, facing the way that it 
   })
 
   standing = walker.stages[0].frames[11]
-  edge = standing.edge()
+  (edge, feet) = (standing.edge(), vec2(middle, 59))
   for grain in standing.grains {
-    point = vec2(middle + (F32(grain.spot.x) - 63.5) * facing, 150.5 - F32(grain.spot.y))
+    point = feet + from_feet(grain.spot) * vec2(facing, 1)
     expect (floor.color_at(point) == pencil) == edge.has(grain.spot)
   }
 }

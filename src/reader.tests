@@ -1,5 +1,7 @@
 // Helpers for tests that look at a finished picture, as someone who has only read README.md would.
+import shading { Vec2, vec2 }
 import ./picture { Color, Picture, hex }
+import ./sprite { Spot }
 
 pub fn from_ppm(file: [u8]) -> Picture {
   ["P6", size, "255", ..] = file.split('\n').list() else panic("it isn't a PPM")
@@ -33,4 +35,11 @@ pub fn chalk_in(
   }
 
   chalk
+}
+
+// How far the middle of a frame's pixel is to the right of its animal's feet, and above them. The
+// feet are halfway across a cell that's 128 wide, at the bottom edge of row 91.
+pub fn from_feet(spot: Spot) -> Vec2 {
+  (middle, feet) = (vec2(F32(spot.x), F32(spot.y)) + 0.5, vec2(128 / 2, 91 + 1))
+  vec2(middle.x - feet.x, feet.y - middle.y)
 }

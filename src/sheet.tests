@@ -1,12 +1,12 @@
 // These check the rules on the finished picture, by counting its pixels as a reader would.
 import random
 import ./animal { Design }
-import ./choice { Choice }
 import ./hand { Hand }
 import ./herd
 import ./palette { usual_background }
 import ./picture { hex }
 import ./reader { chalk_in }
+import ./samples { animals_listed, sample_design, sample_of }
 import ./species { Ending, Species }
 
 fn is_one_piece(chalk: Map<(Int, Int), Color>) -> Bool {
@@ -34,10 +34,6 @@ fn extent(chalk: Map<(Int, Int), Color>) -> [Int; 3] {
   [left, right, top]
 }
 
-fn design_of(species: Species, ending: Ending, hand: Hand) -> Design {
-  Design { species, ending, hand, palette: Palette { coat: :mint, trim: :red } }
-}
-
 fn check_sheet(design: Design) {
   sheet = draw(Animal(design), usual_background)
   expect (sheet.width, sheet.height) == (2048, 576)
@@ -57,7 +53,7 @@ fn check_sheet(design: Design) {
       expect frame.keys().map(spot => spot.1).max() == 91
     }
 
-    check_caption(sheet, row, design.ending, frames[0].size, footprints)
+    check_caption(sheet, row, design.ending, usual_colors)
 
     // The caption ends before the sheet does.
     expect chalk_in(sheet, row, 14, cells: 2).all(((x, _), _) => x < 252)
@@ -65,25 +61,38 @@ fn check_sheet(design: Design) {
   }
 }
 
-// The caption tells the animal's story, and its numbers are the ones that were counted beside it.
-fn check_caption(sheet: Picture, row: Int, ending: Ending, left: Int, in_footprints: Int) {
+data CaptionColors { background: Color, story: Color, numbers: Color }
+
+const usual_colors = CaptionColors {
+  background: hex(0x33363d),
+  story: hex(0xe8e6e0),
+  numbers: hex(0x9a9ea8),
+}
+
+// The caption tells the animal's story, and its numbers are those of the pixels beside it.
+fn check_caption(sheet: Picture, row: Int, ending: Ending, colors: CaptionColors) {
   story = match row {
     0 => "Peels itself upright, considers the sky"
     1 => "Sets off"
     else => "Gives up {ending.sacrifices[row - 2].what}"
   }
 
-  (bright, dim) = (Pen { color: hex(0xe8e6e0) }, Pen { color: hex(0x9a9ea8) })
-  account = "{left} left + {in_footprints} in footprints = {left + in_footprints}"
+  background = colors.background
+  left = chalk_in(sheet, row, 0, background: background).size
+  spent = chalk_in(sheet, row, 12, cells: 2, background: background).size
+  account = "{left} left + {spent} in footprints = {left + spent}"
+
+  (story_pen, numbers_pen) = (Pen { color: colors.story }, Pen { color: colors.numbers })
   start = vec2(1800.5, F32(row * 96) + 54.5)
-  var page = Picture(2048, 576, hex(0x33363d))
-  bright.write(edit page, story, start)
-  dim.write(edit page, account, start + vec2(0, 17))
+  var page = Picture(2048, 576, background)
+  story_pen.write(edit page, story, start)
+  numbers_pen.write(edit page, account, start + vec2(0, 17))
   if row == 5 {
-    bright.write(edit page, "Continues as {ending.passes_for}", start + vec2(0, 34))
+    story_pen.write(edit page, "Continues as {ending.passes_for}", start + vec2(0, 34))
   }
 
-  expect chalk_in(sheet, row, 14, cells: 2) == chalk_in(page, row, 14, cells: 2)
+  expect chalk_in(sheet, row, 14, cells: 2, background: background)
+    == chalk_in(page, row, 14, cells: 2, background: background)
 }
 
 // How much of what's on the ground is found this far to the right in the loop's next frame.
@@ -123,7 +132,7 @@ test "every ending's sheet keeps the rules" {
   species = each(Species.all)
   var rng = random.new(Int(species))
   for ending in species.endings() {
-    check_sheet(design_of(species, ending, Hand.invent(edit rng)))
+    check_sheet(sample_design(species, ending, Hand.invent(edit rng)))
   }
 }
 
@@ -134,7 +143,7 @@ test "so does one by the most generous hand, or the meanest" {
     Hand { body: vec2(0.92, 0.88), legs: 0.8, neck: 0.92, head: 0.95, wobble: 500 },
   )
 
-  check_sheet(design_of(species, species.endings()[species.endings().size - 1], hand))
+  check_sheet(sample_design(species, species.endings()[species.endings().size - 1], hand))
 }
 
 test "so does any animal that a seed invents, in its own colours" (seed: Int) {
@@ -144,15 +153,11 @@ test "so does any animal that a seed invents, in its own colours" (seed: Int) {
 
 test "so does a chosen animal that isn't in its seed's usual herd, or has a new ending and coat" {
   list = each("stag", "crocodile:newt:violet", "horse:goose:pink")
-  check_sheet(herd.invent(2, Choice.parse(list))[0].design)
+  check_sheet(animals_listed(2, list)[0].design)
 }
 
 test "a lion's mane is left in prints of its own colour, and its shoulders in the coat's" {
-  var rng = random.new(1)
-  sheet = draw(
-    Animal(design_of(:lion, Species.lion.endings()[0], Hand.invent(edit rng))),
-    usual_background,
-  )
+  sheet = draw(sample_of(:lion), usual_background)
   (mint, red) = (hex(0x61b9ac), hex(0xce655e))
   prints = List.filled_by(6, row => chalk_in(sheet, row, 12, cells: 2))
   expect prints[5].all((_, color) => color == mint or color == red)
@@ -205,16 +210,11 @@ fn check_same_chalk(animal: Animal, background: Color) {
   }
 }
 
-fn mint_lion() -> Animal {
-  var rng = random.new(1)
-  Animal(design_of(:lion, Species.lion.endings()[0], Hand.invent(edit rng)))
-}
-
 test "a sheet has the same chalk on any background, even one that's the colour of its chalk" {
   (concrete, black, white, pupil) = (0xc8c4b8, 0x000000, 0xffffff, 0x08080c)
   (coat, trim, nearly_coat) = (0x6fe3cf, 0xff7468, 0x71e1d2)
   code = each(concrete, black, white, pupil, coat, trim, nearly_coat)
-  check_same_chalk(mint_lion(), hex(u32(code)))
+  check_same_chalk(sample_of(:lion), hex(u32(code)))
 }
 
 test "a caption is written on the sheet's own background, in inks that suit it" {
@@ -223,16 +223,7 @@ test "a caption is written on the sheet's own background, in inks that suit it" 
     (hex(0x808080), hex(0x000000), hex(0x000000)),
     (hex(0xc8c4b8), hex(0x000000), hex(0x33363d)),
   )
-  sheet = draw(mint_lion(), background)
-  left = chalk_in(sheet, 5, 0, background: background).size
-  spent = chalk_in(sheet, 5, 12, cells: 2, background: background).size
-  (ending, start) = (Species.lion.endings()[0], vec2(1800.5, 534.5))
-
-  var page = Picture(2048, 576, background)
-  Pen { color: story }.write(edit page, "Gives up {ending.sacrifices[3].what}", start)
-  account = "{left} left + {spent} in footprints = {left + spent}"
-  Pen { color: numbers }.write(edit page, account, start + vec2(0, 17))
-  Pen { color: story }.write(edit page, "Continues as {ending.passes_for}", start + vec2(0, 34))
-  expect chalk_in(sheet, 5, 14, cells: 2, background: background)
-    == chalk_in(page, 5, 14, cells: 2, background: background)
+  lion = sample_of(:lion)
+  colors = CaptionColors { background, story, numbers }
+  check_caption(draw(lion, background), 5, lion.design.ending, colors)
 }
