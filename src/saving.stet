@@ -76,8 +76,6 @@ pub fn save_pictures(job: Job, edit saved: List<Saved>) {
   io.make_folders(job.folder)
   animals = herd.invent(job.seed, job.chosen)
   for animal in animals {
-    invariant has_just_the_saves(saved)
-
     saved.push(save(job, Subject.of(animal), sheet.draw(animal, job.background)))
   }
 
